@@ -1,0 +1,12 @@
+# Notes
+
+## Open questions
+- **Which loops rule out offsets?** SPEC.md offers offsets "when no such loop exists", just after speaking of loops that a start can reach. But no offsets can make every cost nonnegative while a negative loop lies anywhere in the graph, reachable or not. So offsets take no starts, and any negative loop rules them out. The refusal holds that loop.
+
+## Rules that must always hold
+1. A node is called unbounded only when a loop of negative total lies on a walk from a start to it, and I can have that loop.
+2. When a node is called finite, no walk from a start gets there for less, and I can have a path at that cost.
+3. A node is called unreachable only when no walk from a start gets there.
+4. Every cost that I'm given is the exact sum along its path, however large the edges' costs are.
+5. Offsets leave no edge with a negative cost, and I'm only refused them when the graph has a negative loop.
+6. Applying the offsets never changes which path between two nodes is cheapest.
