@@ -1,0 +1,85 @@
+// Directed graphs with signed costs, and the walks through them.
+
+// Nodes are numbered from 0. An edge's id is its position in the list that the graph was made from.
+pub data Edge { from: Int, to: Int, cost: Int }
+
+// A walk may repeat nodes and edges. edges[i] is the id of the edge from nodes[i] to nodes[i + 1].
+// Its cost is an i128, which holds the sum of any list of Ints.
+pub data Walk { nodes: List<Size>, edges: List<Size>, cost: i128 }
+  where nodes.size == edges.size + 1
+
+pub fn Walk.start(self) -> Size { @nodes[0] }
+
+pub fn Walk.end(self) -> Size { @nodes[@edges.size] }
+
+// An edge or a start named a node that the graph doesn't have.
+pub data NoSuchNode { node: Int, node_count: Size }
+
+NoSuchNode is Shown {
+  fn text(self) -> Text {
+    "there's no node {@node} in a graph of {@node_count.with_noun("node", "nodes")}"
+  }
+}
+
+// Copies of a graph share their edges, so an answer can keep the graph that it's about.
+pub type Graph { pub readonly node_count: Size, pub readonly edges: Frozen<List<Edge>> }
+  claim every edge in @edges { @has_node(edge.from) and @has_node(edge.to) }
+
+// Several edges may join the same two nodes, and an edge may lead from a node to itself.
+pub fn Graph.new(node_count: Size, take edges: List<Edge>) -> Graph fails NoSuchNode {
+  claim succeeds
+    == every edge in old edges { 0 <= edge.from < node_count and 0 <= edge.to < node_count }
+
+  claim if succeeds {
+    result.node_count == node_count and result.edges.value == old edges
+  }
+
+  for edge in edges {
+    if not (0 <= edge.from < node_count) { fail NoSuchNode { node: edge.from, node_count } }
+    if not (0 <= edge.to < node_count) { fail NoSuchNode { node: edge.to, node_count } }
+  }
+
+  Graph { node_count, edges: Frozen.of(edges) }
+}
+
+pub fn Graph.has_node(self, node: Int) -> Bool { 0 <= node < @node_count }
+
+// Follows the edges with these ids from a node, and adds up their costs. Returns none if the node
+// or an edge doesn't exist, or if an edge doesn't begin where the walk has got to.
+pub fn Graph.walk(self, start: Int, edges: [Size]) -> Walk? {
+  claim if result is some(walk) {
+    @has_walk(walk) and walk.start() == start and walk.edges == edges
+  }
+
+  if not @has_node(start) { return none }
+  var nodes: List<Size> = [start], cost: i128 = 0
+  for step, id in edges {
+    invariant nodes.size == step + 1 and nodes[0] == start
+    invariant every i in 0..step { @joins(edges[i], nodes[i], nodes[i + 1]) }
+    invariant cost == @total(edges[..step])
+
+    edge = try @edges.get(id)
+    if edge.from != nodes[step] { return none }
+    nodes.push(edge.to)
+    cost += edge.cost
+  }
+
+  Walk { nodes, edges, cost }
+}
+
+// The package's claims are written in terms of these definitions.
+
+// Whether a walk follows this graph's edges, and costs what they add up to.
+pub spec fn Graph.has_walk(self, walk: Walk) -> Bool {
+  @has_node(walk.start())
+    and (every i in 0..walk.edges.size { @joins(walk.edges[i], walk.nodes[i], walk.nodes[i + 1]) })
+    and walk.cost == @total(walk.edges)
+}
+
+pub spec fn Graph.joins(self, id: Int, from: Int, to: Int) -> Bool {
+  0 <= id < @edges.size and @edges[id].from == from and @edges[id].to == to
+}
+
+pub spec fn Graph.total(self, ids: [Size]) -> Int {
+  ids.sum(id => if id < @edges.size { @edges[id].cost } else { 0 })
+}

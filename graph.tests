@@ -1,0 +1,27 @@
+import ./samples { graph_of }
+
+test "an edge has to join two nodes of the graph" {
+  node = each(-1, 3, Int.min_value(), Int.max_value())
+  expect graph_of(3, [(0, 2, 1), (node, 0, 1)]) fails NoSuchNode { node, node_count: 3 }
+  expect graph_of(3, [(0, 2, 1), (0, node, 1)]) fails NoSuchNode { node, node_count: 3 }
+}
+
+expect "{NoSuchNode { node: 3, node_count: 3 }}" == "there's no node 3 in a graph of 3 nodes"
+
+test "a walk lists its nodes, and adds up the edges that it takes" {
+  graph = graph_of(2, [(0, 1, 5), (0, 1, 2), (1, 0, -4)])
+  expect graph.walk(0, [1, 2, 0]) == Walk { nodes: [0, 1, 0, 1], edges: [1, 2, 0], cost: 3 }
+  expect graph.walk(1, []) == Walk { nodes: [1], edges: [], cost: 0 }
+}
+
+test "there's no walk across a gap, along a missing edge or from a missing node" {
+  graph = graph_of(2, [(0, 1, 5)])
+  expect graph.walk(1, [0]) is none and graph.walk(0, [0, 0]) is none
+  expect graph.walk(0, [1]) is none
+  expect graph.walk(each(-1, 2), []) is none
+}
+
+test "a walk's cost may be too large for an Int" {
+  cost = each(Int.min_value(), Int.max_value())
+  expect graph_of(1, [(0, 0, cost)]).walk(0, [0, 0, 0])?.cost == 3 * i128(cost)
+}
