@@ -1,4 +1,5 @@
 // Directed graphs with signed costs, and the walks through them.
+import ./adjacency { Adjacency, Exit }
 
 // Nodes are numbered from 0. An edge's id is its position in the list that the graph was made from.
 pub data Edge { from: Int, to: Int, cost: Int }
@@ -22,7 +23,11 @@ NoSuchNode is Shown {
 }
 
 // Copies of a graph share their edges, so an answer can keep the graph that it's about.
-pub type Graph { pub readonly node_count: Size, pub readonly edges: Frozen<List<Edge>> }
+pub type Graph {
+  pub readonly node_count: Size,
+  pub readonly edges: Frozen<List<Edge>>,
+  adjacency: Frozen<Adjacency>,
+}
   claim every edge in @edges { @has_node(edge.from) and @has_node(edge.to) }
 
 // Several edges may join the same two nodes, and an edge may lead from a node to itself.
@@ -39,16 +44,23 @@ pub fn Graph.new(node_count: Size, take edges: List<Edge>) -> Graph fails NoSuch
     if not (0 <= edge.to < node_count) { fail NoSuchNode { node: edge.to, node_count } }
   }
 
-  Graph { node_count, edges: Frozen.of(edges) }
+  adjacency = Adjacency(node_count, edges)
+  Graph { node_count, edges: Frozen.of(edges), adjacency: Frozen.of(adjacency) }
 }
 
 pub fn Graph.has_node(self, node: Int) -> Bool { 0 <= node < @node_count }
+
+internal fn Graph.exits_of(self, node: Size) -> [Exit] { @adjacency.exits_of(node) }
 
 // Follows the edges with these ids from a node, and adds up their costs. Returns none if the node
 // or an edge doesn't exist, or if an edge doesn't begin where the walk has got to.
 pub fn Graph.walk(self, start: Int, edges: [Size]) -> Walk? {
   claim if result is some(walk) {
     @has_walk(walk) and walk.start() == start and walk.edges == edges
+  }
+
+  claim every walk: Walk {
+    if @has_walk(walk) and walk.start() == start and walk.edges == edges { result is not none }
   }
 
   if not @has_node(start) { return none }

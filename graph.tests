@@ -1,4 +1,4 @@
-import ./samples { graph_of }
+import ./samples { SmallEdges, graph_of, small_graph }
 
 test "an edge has to join two nodes of the graph" {
   node = each(-1, 3, Int.min_value(), Int.max_value())
@@ -24,4 +24,16 @@ test "there's no walk across a gap, along a missing edge or from a missing node"
 test "a walk's cost may be too large for an Int" {
   cost = each(Int.min_value(), Int.max_value())
   expect graph_of(1, [(0, 0, cost)]).walk(0, [0, 0, 0])?.cost == 3 * i128(cost)
+}
+
+test "a node's exits are just the edges that leave it, in order" (edges: SmallEdges) {
+  graph = small_graph(edges)
+  for node in 0..graph.node_count {
+    var expected = List<Exit>()
+    for id, (from, to, cost) in edges {
+      if from == node { expected.push(Exit { id, to, cost }) }
+    }
+
+    expect graph.exits_of(node) == expected
+  }
 }
