@@ -1,0 +1,88 @@
+// Trees in a graph, which hold a walk to each of their nodes in constant space per node.
+import ./graph { Graph, Walk }
+
+// How a node is reached from its tree's root: by `depth` edges that add up to `cost`, the last of
+// which is `via`.
+pub data Branch { cost: i128, depth: Size, via: Size? }
+
+pub const root = Branch { cost: 0, depth: 0, via: none }
+
+// The list is indexed by node. It may be short, so that an empty forest takes no memory.
+pub data Forest { branches: List<Branch?> = [] }
+
+pub fn Forest.get(self, node: Int) -> Branch? { try @branches.get(node) }
+
+pub fn Forest.has(self, node: Int) -> Bool { @get(node) is not none }
+
+pub fn Forest.has_root(self, node: Int) -> Bool {
+  @get(node) is some(branch) and branch.via is none
+}
+
+// Adds these roots and all that they lead to, breadth first, and returns the nodes that were new.
+pub fn Forest.spread(edit self, graph: Graph, roots: [Size]) -> List<Size> {
+  @branches.grow_to(graph.node_count, none)
+  var added = List<Size>(), visited = 0
+  for node in roots {
+    if @has(node) { continue }
+    @branches[node] = root
+    added.push(node)
+  }
+
+  while added.get(visited) is some(node) {
+    visited += 1
+    parent = @get(node) else panic("an added node has a branch")
+    for exit in graph.exits_of(node) {
+      if @has(exit.to) { continue }
+      cost = parent.cost + exit.cost
+      @branches[exit.to] = Branch { cost, depth: parent.depth + 1, via: exit.id }
+      added.push(exit.to)
+    }
+  }
+
+  added
+}
+
+// Whether every branch tells the truth about the graph. Depths fall toward the roots, so a forest
+// that passes has no loop.
+pub fn Forest.fits(self, graph: Graph) -> Bool {
+  @branches.size <= graph.node_count and every node in 0..@branches.size { @fits_at(graph, node) }
+}
+
+fn Forest.fits_at(self, graph: Graph, node: Int) -> Bool {
+  branch = @get(node) else return true
+  id = branch.via else return branch == root
+  edge = graph.edges.get(id) else return false
+  parent = @get(edge.from) else return false
+  edge.to == node
+    and parent.depth == branch.depth - 1
+    and parent.cost.checked_add(edge.cost) == branch.cost
+}
+
+// Returns the walk to a node from the root of its tree, or none if the node isn't in the forest.
+pub fn Forest.walk_to(self, graph: Graph, node: Int) -> Walk? {
+  proved require @fits(graph)
+  claim (result is not none) == @has(node)
+  claim if result is some(walk) {
+    graph.has_walk(walk) and @has_root(walk.start()) and walk.end() == node
+  }
+
+  claim if result is some(walk) { @get(node)?.cost == walk.cost }
+
+  last = try @get(node)
+  var nodes = List<Size>.filled(last.depth + 1, node), edges = List<Size>.filled(last.depth, 0)
+  for step in reverse 0..last.depth {
+    invariant nodes.size == last.depth + 1
+      and edges.size == last.depth
+      and nodes[last.depth] == node
+    invariant every i in step..last.depth { graph.joins(edges[i], nodes[i], nodes[i + 1]) }
+    invariant @get(nodes[step]) is some(branch)
+      and branch.depth == step
+      and branch.cost + graph.total(edges[step..]) == last.cost
+
+    id = @get(nodes[step + 1])?.via else never
+    edges[step] = id
+    nodes[step] = graph.edges[id].from
+  }
+
+  Walk { nodes, edges, cost: last.cost }
+}
