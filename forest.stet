@@ -19,7 +19,7 @@ pub fn Forest.has_root(self, node: Int) -> Bool {
 }
 
 // Adds these roots and all that they lead to, breadth first, and returns the nodes that were new.
-pub fn Forest.spread(edit self, graph: Graph, roots: [Size]) -> List<Size> {
+pub fn Forest.spread(edit self, graph: Graph, roots: [Int]) -> List<Size> {
   @branches.grow_to(graph.node_count, none)
   var added = List<Size>(), visited = 0
   for node in roots {

@@ -1,0 +1,112 @@
+// Bellman-Ford, with a queue of the nodes whose costs have fallen and Tarjan's subtree disassembly.
+//
+// The best paths so far form trees. When a node gets cheaper, the costs of its descendants are out
+// of date, so they're cut off and aren't scanned until the saving reaches them. If that cuts off
+// the very node that offered the saving, a negative loop has just closed. All that the loop leads
+// to is then unbounded and leaves the search, which goes on with the other nodes.
+//
+// No path in the trees repeats a node, so costs stay far inside an i128 even if there are loops.
+import ./adjacency { Exit }
+import ./findings { Findings }
+import ./forest { Branch, Forest }
+import ./graph { Graph, Walk }
+import ./preorder { Preorder }
+
+// With these for costs, one comparison decides whether an edge improves on a node of any kind.
+const unreached = i128.max_value()
+const bottomless = i128.min_value()
+
+type Search {
+  costs: List<i128>,
+  // The last edge of each node's best path. It outlasts a cut, so that a loop can be traced.
+  vias: List<Size?>,
+  tree: Preorder,
+  queue: Deque<Size> = Deque(),
+  is_queued: List<Bool>,
+  fallout: Forest = Forest {},
+  loops: Map<Size, Walk> = Map(),
+}
+
+// Every start has to be a node of the graph.
+pub fn search(graph: Graph, starts: [Int]) -> Findings {
+  var state = Search(graph.node_count)
+  for start in starts { state.add_start(start) }
+  while state.queue.pop_front() is some(node) {
+    state.is_queued[node] = false
+    if state.tree.has(node) { state.scan(graph, node) }
+  }
+
+  var approaches = Forest {}
+  if not state.loops.is_empty() { _ = approaches.spread(graph, starts) }
+  cheapest = Forest { branches: List.filled_by(graph.node_count, node => state.branch(node)) }
+  Findings { cheapest, fallout: state.fallout, loops: state.loops, approaches }
+}
+
+fn Search.new(node_count: Size) -> Search {
+  Search {
+    costs: List.filled(node_count, unreached),
+    vias: List.filled(node_count, none),
+    tree: Preorder(node_count),
+    is_queued: List.filled(node_count, false),
+  }
+}
+
+fn Search.add_start(edit self, start: Size) {
+  if @tree.has(start) { return }
+  @costs[start] = 0
+  @tree.add_root(start)
+  @enqueue(start)
+}
+
+fn Search.enqueue(edit self, node: Size) {
+  if @is_queued[node] { return }
+  @is_queued[node] = true
+  @queue.push_back(node)
+}
+
+// Offers each of a node's neighbors the path through it.
+fn Search.scan(edit self, graph: Graph, node: Size) {
+  cost = @costs[node]
+  for exit in graph.exits_of(node) {
+    offer = cost + exit.cost
+    if offer >= @costs[exit.to] { continue }
+
+    @tree.cut_off(exit.to)
+    if not @tree.has(node) {
+      @remove_fallout(graph, @trace_loop(graph, node, exit))
+      return
+    }
+
+    @costs[exit.to] = offer
+    @vias[exit.to] = exit.id
+    @tree.add_child(exit.to, node)
+    @enqueue(exit.to)
+  }
+}
+
+// Returns the loop that's made by an exit from a node to itself, or to one of its ancestors.
+fn Search.trace_loop(self, graph: Graph, node: Size, exit: Exit) -> Walk {
+  var ids: List<Size> = [exit.id], at = node
+  while at != exit.to {
+    id = @vias[at] else panic("a node that has an ancestor isn't a root")
+    ids.push(id)
+    at = graph.edges[id].from
+  }
+
+  ids.reverse()
+  graph.walk(exit.to, ids) else panic("a path in the tree is a walk")
+}
+
+// Takes all that a negative loop leads to out of the search, along with the loop itself.
+fn Search.remove_fallout(edit self, graph: Graph, take cycle: Walk) {
+  start = cycle.start()
+  @loops[start] = cycle
+  for node in @fallout.spread(graph, [start]) {
+    @tree.cut_off(node)
+    @costs[node] = bottomless
+  }
+}
+
+fn Search.branch(self, node: Size) -> Branch? {
+  Branch { cost: @costs[node], depth: try @tree.depth(node), via: @vias[node] }
+}

@@ -1,0 +1,64 @@
+import ./findings { Label }
+import ./model { plain_labels }
+import ./samples { SmallEdges, SmallNode, graph_of, small_graph, winding_graph }
+
+fn labels(graph: Graph, starts: [Int]) -> List<Label> {
+  findings = search(graph, starts)
+  List.filled_by(graph.node_count, node => findings.label(node))
+}
+
+test "a rebate makes the longer way cheaper" {
+  graph = graph_of(5, [(0, 1, 2), (1, 3, 1), (0, 2, 5), (2, 1, -4)])
+  expect labels(graph, [0]) == [:finite(0), :finite(1), :finite(5), :finite(2), :unreachable]
+}
+
+test "a negative loop spoils only what comes after it" {
+  graph = graph_of(5, [(0, 1, 1), (1, 2, 1), (2, 1, -2), (2, 3, 1000), (0, 4, 7)])
+  expect labels(graph, [0]) == [:finite(0), :unbounded, :unbounded, :unbounded, :finite(7)]
+}
+
+test "a negative loop that no start reaches spoils nothing" {
+  graph = graph_of(3, [(0, 1, 3), (2, 2, -1), (2, 1, 0)])
+  expect labels(graph, [0]) == [:finite(0), :finite(3), :unreachable]
+}
+
+test "a loop that adds up to nothing isn't negative" {
+  graph = graph_of(2, [(0, 1, -5), (1, 0, 5), (1, 1, 0)])
+  expect labels(graph, [0]) == [:finite(0), :finite(-5)]
+}
+
+test "a start may be cheaper to reach from another, or be unbounded" {
+  graph = graph_of(3, [(0, 1, -2), (2, 2, -1)])
+  expect labels(graph, [1, 0, 2, 1]) == [:finite(0), :finite(-2), :unbounded]
+}
+
+test "with no starts, nothing is reached" {
+  expect labels(graph_of(1, [(0, 0, -1)]), []) == [:unreachable]
+  expect labels(graph_of(0, []), []) == []
+}
+
+test "small graphs get the textbook's labels" (edges: SmallEdges, starts: List<SmallNode>) {
+  graph = small_graph(edges)
+  nodes = starts.map(start => Int(start))
+  expect labels(graph, nodes) == plain_labels(graph, nodes)
+}
+
+test "winding graphs get the textbook's labels" (seed: u64) {
+  graph = winding_graph(seed)
+  starts = [0, graph.node_count / 2]
+  expect labels(graph, starts) == plain_labels(graph, starts)
+}
+
+test "every graph of three nodes, with costs of -1 and 1, gets the textbook's labels" {
+  // Each digit in base 3 says whether a pair of nodes has an edge, and what it costs.
+  for code in 0..3.pow(9) {
+    var edges = List<(Int, Int, Int)>()
+    for pair in 0..9 {
+      cost = code / 3.pow(pair) % 3 - 1
+      if cost != 0 { edges.push((pair / 3, pair % 3, cost)) }
+    }
+
+    graph = graph_of(3, edges)
+    expect labels(graph, [0]) == plain_labels(graph, [0])
+  }
+}
