@@ -1,6 +1,6 @@
 // What a search has found out about each node, and the evidence for it.
 import ./forest { Forest }
-import ./graph { Walk }
+import ./graph { Graph, Walk }
 
 // What can be said of the walks from a start to a node. Either there are none, or the cheapest has
 // this cost, or there's always a cheaper one.
@@ -20,4 +20,63 @@ pub data Findings {
 pub fn Findings.label(self, node: Int) -> Label {
   if @cheapest.get(node) is some(branch) { return :finite(branch.cost) }
   if @fallout.has(node) { :unbounded } else { :unreachable }
+}
+
+// Whether the evidence shows that every label is right. This takes one pass over the graph, and
+// relies on nothing about how the search went.
+pub fn Findings.are_sound(self, graph: Graph, starts: Set<Int>) -> Bool {
+  @have_witnesses(graph, starts) and @are_settled(graph, starts)
+}
+
+// No label is too low: each finite cost has its path, and each unbounded node has its loop.
+fn Findings.have_witnesses(self, graph: Graph, starts: Set<Int>) -> Bool {
+  @cheapest.fits(graph)
+    and @fallout.fits(graph)
+    and @approaches.fits(graph)
+    and every node in 0..graph.node_count {
+      (starts.has(node) or not (@cheapest.has_root(node) or @approaches.has_root(node)))
+        and (not @fallout.has_root(node) or @has_loop_at(graph, node))
+    }
+}
+
+fn Findings.has_loop_at(self, graph: Graph, node: Size) -> Bool {
+  cycle = @loops.get(node) else return false
+  @approaches.has(node)
+    and graph.walk(node, cycle.edges) == cycle
+    and cycle.end() == node
+    and cycle.cost < 0
+}
+
+// No label is too high: neither starting at a node nor taking an edge to it would do better.
+fn Findings.are_settled(self, graph: Graph, starts: Set<Int>) -> Bool {
+  (starts.all(start => is_at_most(@label(start), :finite(0), 0)))
+    and graph.edges.all(edge => is_at_most(@label(edge.to), @label(edge.from), edge.cost))
+}
+
+// Whether label <= base + cost, where unreachable is above every number and unbounded is below.
+fn is_at_most(label: Label, base: Label, cost: Int) -> Bool {
+  match (label, base) {
+    (:unbounded, _) | (_, :unreachable) => true
+    (:finite(low), :finite(high)) => high.checked_add(cost) is some(limit) and low <= limit
+    else => false
+  }
+}
+
+// Sound findings leave out no walk from a start, and none is cheaper than its end's label says.
+pub proof fn no_walk_does_better(findings: Findings, graph: Graph, starts: Set<Int>, walk: Walk) {
+  require findings.are_sound(graph, starts), graph.has_walk(walk), starts.has(walk.start())
+  claim allows(findings.label(walk.end()), walk.cost)
+
+  prove every i in 0..=walk.edges.size {
+    allows(findings.label(walk.nodes[i]), graph.total(walk.edges[..i]))
+  }
+}
+
+// Whether a node with this label could have a walk to it, from a start, at this cost.
+pub spec fn allows(label: Label, cost: Int) -> Bool {
+  match label {
+    :unreachable => false
+    :finite(lowest) => lowest <= cost
+    :unbounded => true
+  }
 }

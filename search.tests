@@ -4,6 +4,7 @@ import ./samples { SmallEdges, SmallNode, graph_of, small_graph, winding_graph }
 
 fn labels(graph: Graph, starts: [Int]) -> List<Label> {
   findings = search(graph, starts)
+  expect findings.are_sound(graph, Set.of(starts))
   List.filled_by(graph.node_count, node => findings.label(node))
 }
 
