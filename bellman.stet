@@ -2,9 +2,14 @@
 
 pub module
 
+import ./findings
 import ./graph
+import ./paths
 
 pub type Edge = graph.Edge
 pub type Graph = graph.Graph
+pub type Label = findings.Label
+pub type NegativeLoop = paths.NegativeLoop
 pub type NoSuchNode = graph.NoSuchNode
+pub type Paths = paths.Paths
 pub type Walk = graph.Walk

@@ -88,6 +88,10 @@ pub spec fn Graph.has_walk(self, walk: Walk) -> Bool {
     and walk.cost == @total(walk.edges)
 }
 
+pub spec fn Graph.has_negative_loop(self, walk: Walk) -> Bool {
+  @has_walk(walk) and walk.start() == walk.end() and walk.cost < 0
+}
+
 pub spec fn Graph.joins(self, id: Int, from: Int, to: Int) -> Bool {
   0 <= id < @edges.size and @edges[id].from == from and @edges[id].to == to
 }

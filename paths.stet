@@ -1,0 +1,84 @@
+// The answers to one search: each node's label, and the path or loop that accounts for it.
+import ./findings { Findings, Label, allows, no_walk_does_better }
+import ./graph { Graph, NoSuchNode, Walk }
+import ./search { search }
+
+pub type Paths { pub readonly graph: Graph, pub readonly starts: Set<Int>, findings: Findings }
+  claim @findings.are_sound(@graph, @starts)
+
+// Why a node is unbounded. `lead_in` goes from a start to the loop, `cycle` goes once around it at
+// a negative cost, and `lead_out` goes on to the node. Each extra lap makes that trip cheaper.
+pub data NegativeLoop { lead_in: Walk, cycle: Walk, lead_out: Walk }
+
+// Labels every node by the walks that reach it from any of the starts, each of which costs nothing
+// to begin at.
+pub fn Paths.new(graph: Graph, starts: [Int]) -> Paths fails NoSuchNode {
+  claim succeeds == every start in starts { graph.has_node(start) }
+  claim if succeeds { identical(result.graph, graph) }
+  claim if succeeds {
+    every node: Int { result.starts.has(node) == starts.has(node) }
+  }
+
+  if starts.first_where(start => not graph.has_node(start)) is some(node) {
+    fail NoSuchNode { node, node_count: graph.node_count }
+  }
+
+  // The search isn't proved, so all that's claimed of a Paths rests on this check.
+  findings = search(graph, starts)
+  start_set = Set.of(starts)
+  if not findings.are_sound(graph, start_set) { panic("the search's findings failed their check") }
+  Paths { graph, starts: start_set, findings }
+}
+
+pub fn Paths.label(self, node: Int) -> Label {
+  require @graph.has_node(node)
+
+  // No walk from a start gets to an unreachable node, or to a finite one for less than its cost.
+  claim every walk: Walk {
+    if @is_route(walk, node) { allows(result, walk.cost) }
+  }
+
+  prove every walk: Walk {
+    if @is_route(walk, node) { allows(@findings.label(node), walk.cost) }
+  } by {
+    no_walk_does_better(@findings, @graph, @starts, walk)
+  }
+
+  @findings.label(node)
+}
+
+// Returns a cheapest path to a node from a start, or none if the node isn't finite.
+pub fn Paths.path_to(self, node: Int) -> Walk? {
+  require @graph.has_node(node)
+  claim (result is not none) == (@label(node) is :finite(_))
+  claim if result is some(path) { @is_route(path, node) and @label(node) == :finite(path.cost) }
+
+  @findings.cheapest.walk_to(@graph, node)
+}
+
+// Returns a loop that makes a node unbounded, or none if the node isn't unbounded.
+pub fn Paths.loop_behind(self, node: Int) -> NegativeLoop? {
+  require @graph.has_node(node)
+  claim (result is not none) == (@label(node) is :unbounded)
+  claim if result is some(found) { @is_to_blame(found, node) }
+
+  if @label(node) is not :unbounded { return none }
+  lead_out = @findings.fallout.walk_to(@graph, node) else never
+  cycle = @findings.loops.get(lead_out.start()) else never
+  lead_in = @findings.approaches.walk_to(@graph, lead_out.start()) else never
+  NegativeLoop { lead_in, cycle, lead_out }
+}
+
+// Whether a walk goes from a start to this node.
+pub spec fn Paths.is_route(self, walk: Walk, node: Int) -> Bool {
+  @graph.has_walk(walk) and @starts.has(walk.start()) and walk.end() == node
+}
+
+// Whether a loop of negative total lies on a walk from a start to this node.
+pub spec fn Paths.is_to_blame(self, found: NegativeLoop, node: Int) -> Bool {
+  @is_route(found.lead_in, found.cycle.start())
+    and @graph.has_negative_loop(found.cycle)
+    and @graph.has_walk(found.lead_out)
+    and found.lead_out.start() == found.cycle.end()
+    and found.lead_out.end() == node
+}

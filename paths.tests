@@ -1,0 +1,58 @@
+import ./samples { graph_of, winding_graph }
+
+test "a start has to be a node of the graph" {
+  node = each(-1, 2)
+  expect Paths(graph_of(2, []), [0, node]) fails NoSuchNode { node, node_count: 2 }
+}
+
+test "a path names the cheapest of several parallel edges" {
+  paths = Paths(graph_of(4, [(0, 1, 5), (0, 1, 2), (0, 1, 3), (1, 2, -4)]), [0])
+  expect paths.path_to(2) == Walk { nodes: [0, 1, 2], edges: [1, 3], cost: -2 }
+  expect paths.path_to(0) == Walk { nodes: [0], edges: [], cost: 0 }
+  expect paths.path_to(3) is none and paths.loop_behind(3) is none and paths.loop_behind(2) is none
+}
+
+test "a path begins at whichever start is best" {
+  paths = Paths(graph_of(3, [(0, 2, 4), (1, 2, 3)]), [0, 1])
+  expect paths.path_to(2) == Walk { nodes: [1, 2], edges: [1], cost: 3 }
+}
+
+test "an unbounded node has a way to its loop, around it and on from it" {
+  paths = Paths(graph_of(4, [(0, 1, 7), (1, 2, 1), (2, 1, -2), (2, 3, 9)]), [0])
+  expect paths.path_to(3) is none
+  expect paths.loop_behind(3) == NegativeLoop {
+    lead_in: Walk { nodes: [0, 1], edges: [0], cost: 7 },
+    cycle: Walk { nodes: [1, 2, 1], edges: [1, 2], cost: -1 },
+    lead_out: Walk { nodes: [1, 2, 3], edges: [1, 3], cost: 10 },
+  }
+}
+
+test "each node is blamed on a loop that leads to it" {
+  paths = Paths(graph_of(3, [(0, 1, 0), (0, 2, 0), (1, 1, -1), (2, 2, -2)]), [0])
+  expect paths.loop_behind(1)?.cycle.edges == [2] and paths.loop_behind(2)?.cycle.edges == [3]
+}
+
+test "costs are exact beyond the range of an Int" {
+  cost = each(Int.min_value(), Int.max_value())
+  paths = Paths(graph_of(4, [(0, 1, cost), (1, 2, cost), (2, 3, cost)]), [0])
+  expect paths.label(3) == :finite(3 * i128(cost)) and paths.path_to(3)?.cost == 3 * i128(cost)
+}
+
+test "a loop of the most extreme costs is negative by just one" {
+  paths = Paths(graph_of(2, [(0, 1, Int.max_value()), (1, 0, Int.min_value())]), [0])
+  expect paths.loop_behind(1)?.cycle.cost == -1
+}
+
+fn is_without_repeats(nodes: [Size]) -> Bool { Set.of(nodes).size == nodes.size }
+
+test "no path or loop visits a node twice" (seed: u64) {
+  graph = winding_graph(seed)
+  paths = Paths(graph, [0, graph.node_count / 2])
+  for node in 0..graph.node_count {
+    if paths.path_to(node) is some(path) { expect is_without_repeats(path.nodes) }
+    if paths.loop_behind(node) is some(found) {
+      expect is_without_repeats(found.cycle.nodes[1..])
+      expect is_without_repeats(found.lead_in.nodes) and is_without_repeats(found.lead_out.nodes)
+    }
+  }
+}
