@@ -4,12 +4,15 @@ pub module
 
 import ./findings
 import ./graph
+import ./offsets
 import ./paths
 
 pub type Edge = graph.Edge
 pub type Graph = graph.Graph
 pub type Label = findings.Label
 pub type NegativeLoop = paths.NegativeLoop
+pub type NoOffsets = offsets.NoOffsets
 pub type NoSuchNode = graph.NoSuchNode
+pub type Offsets = offsets.Offsets
 pub type Paths = paths.Paths
 pub type Walk = graph.Walk

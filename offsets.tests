@@ -1,0 +1,60 @@
+import ./graph { Edge }
+import ./model { plain_labels }
+import ./samples { SmallEdges, graph_of, small_graph, winding_graph }
+
+test "offsets lift the negative costs, and can be undone" {
+  offsets = Offsets(graph_of(4, [(0, 1, 2), (0, 2, 5), (2, 1, -4), (1, 3, 1)]))
+  expect List.filled_by(4, node => offsets.at(node)) == [0, -4, 0, -3]
+  expect List.filled_by(4, id => offsets.adjusted_cost(id)) == [6, 5, 0, 0]
+  expect offsets.original_cost(0, 3, 5) == 2
+}
+
+test "a negative loop anywhere rules out offsets" {
+  refusal = NoOffsets { cycle: Walk { nodes: [2, 2], edges: [1], cost: -1 } }
+  expect Offsets(graph_of(3, [(0, 1, 3), (2, 2, -1)])) fails refusal
+  expect "{refusal}" == "no offsets exist, since a loop through node 2 costs -1"
+}
+
+expect Offsets(graph_of(0, [])) succeeds
+
+test "offsets and adjusted costs may be too large for an Int" {
+  (low, high) = (Int.min_value(), Int.max_value())
+  offsets = Offsets(graph_of(3, [(0, 1, low), (1, 2, low), (0, 2, high)]))
+  expect offsets.at(2) == 2 * i128(low) and offsets.adjusted_cost(2) == high - 2 * i128(low)
+}
+
+// Checks offsets against the textbook's search, which is run before and after they're applied.
+fn expect_same_answers(graph: Graph) {
+  everywhere = List.filled_by(graph.node_count, node => Int(node))
+  has_loop = plain_labels(graph, everywhere).has(:unbounded)
+  offsets = Offsets(graph) catch _ {
+    expect has_loop
+    return
+  }
+
+  expect not has_loop
+  var edges = List<Edge>()
+  for id, edge in graph.edges {
+    edges.push(Edge { ..edge, cost: Int(offsets.adjusted_cost(id)) })
+  }
+
+  expect edges.all(edge => edge.cost >= 0)
+
+  adjusted = Paths(Graph(graph.node_count, edges), [0])
+  for node, label in plain_labels(graph, [0]) {
+    if adjusted.path_to(node) is some(path) {
+      expect graph.walk(0, path.edges) is some(original) and label == :finite(original.cost)
+      expect label == :finite(offsets.original_cost(0, node, path.cost))
+    } else {
+      expect label == :unreachable
+    }
+  }
+}
+
+test "small graphs keep their cheapest paths" (edges: SmallEdges) {
+  expect_same_answers(small_graph(edges))
+}
+
+test "winding graphs keep their cheapest paths" (seed: u64) {
+  expect_same_answers(winding_graph(seed))
+}
