@@ -49,7 +49,7 @@ fn Findings.has_loop_at(self, graph: Graph, node: Size) -> Bool {
 
 // No label is too high: neither starting at a node nor taking an edge to it would do better.
 fn Findings.are_settled(self, graph: Graph, starts: Set<Int>) -> Bool {
-  (starts.all(start => is_at_most(@label(start), :finite(0), 0)))
+  starts.all(start => is_at_most(@label(start), :finite(0), 0))
     and graph.edges.all(edge => is_at_most(@label(edge.to), @label(edge.from), edge.cost))
 }
 
@@ -62,13 +62,23 @@ fn is_at_most(label: Label, base: Label, cost: Int) -> Bool {
   }
 }
 
-// Sound findings leave out no walk from a start, and none is cheaper than its end's label says.
+// Sound findings leave out no walk, wherever it starts, and none beats the label at its end.
 pub proof fn no_walk_does_better(findings: Findings, graph: Graph, starts: Set<Int>, walk: Walk) {
-  require findings.are_sound(graph, starts), graph.has_walk(walk), starts.has(walk.start())
-  claim allows(findings.label(walk.end()), walk.cost)
+  require findings.are_sound(graph, starts), graph.has_walk(walk)
+  claim accounts_for(findings.label(walk.end()), findings.label(walk.start()), walk.cost)
 
+  spec first = findings.label(walk.start())
   prove every i in 0..=walk.edges.size {
-    allows(findings.label(walk.nodes[i]), graph.total(walk.edges[..i]))
+    accounts_for(findings.label(walk.nodes[i]), first, graph.total(walk.edges[..i]))
+  }
+}
+
+// Whether a label takes in a walk at this cost from a node that's labeled `base`.
+pub spec fn accounts_for(label: Label, base: Label, cost: Int) -> Bool {
+  match base {
+    :unreachable => true
+    :finite(lowest) => allows(label, lowest + cost)
+    :unbounded => label is :unbounded
   }
 }
 

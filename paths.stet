@@ -38,6 +38,19 @@ pub fn Paths.label(self, node: Int) -> Label {
     if @is_route(walk, node) { allows(result, walk.cost) }
   }
 
+  // No negative loop is missed.
+  claim every found: NegativeLoop {
+    if @is_to_blame(found, node) { result is :unbounded }
+  }
+
+  prove every found: NegativeLoop {
+    if @is_to_blame(found, node) { @findings.label(node) is :unbounded }
+  } by {
+    no_walk_does_better(@findings, @graph, @starts, found.lead_in)
+    no_walk_does_better(@findings, @graph, @starts, found.cycle)
+    no_walk_does_better(@findings, @graph, @starts, found.lead_out)
+  }
+
   prove every walk: Walk {
     if @is_route(walk, node) { allows(@findings.label(node), walk.cost) }
   } by {
