@@ -1,5 +1,6 @@
 // Directed graphs with signed costs, and the walks through them.
 import ./adjacency { Adjacency, Exit }
+import ./components { Components }
 
 // Nodes are numbered from 0. An edge's id is its position in the list that the graph was made from.
 pub data Edge { from: Int, to: Int, cost: Int }
@@ -27,6 +28,7 @@ pub type Graph {
   pub readonly node_count: Size,
   pub readonly edges: Frozen<List<Edge>>,
   adjacency: Frozen<Adjacency>,
+  components: Frozen<Components>,
 }
   claim every edge in @edges { @has_node(edge.from) and @has_node(edge.to) }
 
@@ -45,12 +47,18 @@ pub fn Graph.new(node_count: Size, take edges: List<Edge>) -> Graph fails NoSuch
   }
 
   adjacency = Adjacency(node_count, edges)
-  Graph { node_count, edges: Frozen.of(edges), adjacency: Frozen.of(adjacency) }
+  components = Frozen.of(Components(node_count, adjacency))
+  Graph { node_count, edges: Frozen.of(edges), adjacency: Frozen.of(adjacency), components }
 }
 
 pub fn Graph.has_node(self, node: Int) -> Bool { 0 <= node < @node_count }
 
 internal fn Graph.exits_of(self, node: Size) -> [Exit] { @adjacency.exits_of(node) }
+
+// Visits the nodes of each strongly connected component, after all the components that lead to it.
+internal fn Graph.each_component(self, visit: fn([Size])) {
+  for component in reverse 0..@components.count() { visit(@components.members(component)) }
+}
 
 // Follows the edges with these ids from a node, and adds up their costs. Returns none if the node
 // or an edge doesn't exist, or if an edge doesn't begin where the walk has got to.

@@ -5,6 +5,9 @@
 // the very node that offered the saving, a negative loop has just closed. All that the loop leads
 // to is then unbounded and leaves the search, which goes on with the other nodes.
 //
+// Strongly connected components are settled one at a time, each after all those that lead to it.
+// Otherwise a graph with no loops at all could take quadratic time.
+//
 // No path in the trees repeats a node, so costs stay far inside an i128 even if there are loops.
 import ./adjacency { Exit }
 import ./findings { Findings }
@@ -22,7 +25,8 @@ type Search {
   vias: List<Size?>,
   tree: Preorder,
   queue: Deque<Size> = Deque(),
-  is_queued: List<Bool>,
+  // Whether a node is in the queue, or will be when its component's turn comes.
+  is_waiting: List<Bool>,
   fallout: Forest = Forest {},
   loops: Map<Size, Walk> = Map(),
 }
@@ -31,10 +35,7 @@ type Search {
 pub fn search(graph: Graph, starts: [Int]) -> Findings {
   var state = Search(graph.node_count)
   for start in starts { state.add_start(start) }
-  while state.queue.pop_front() is some(node) {
-    state.is_queued[node] = false
-    if state.tree.has(node) { state.scan(graph, node) }
-  }
+  graph.each_component(members => state.settle(graph, members))
 
   var approaches = Forest {}
   if not state.loops.is_empty() { _ = approaches.spread(graph, starts) }
@@ -47,7 +48,7 @@ fn Search.new(node_count: Size) -> Search {
     costs: List.filled(node_count, unreached),
     vias: List.filled(node_count, none),
     tree: Preorder(node_count),
-    is_queued: List.filled(node_count, false),
+    is_waiting: List.filled(node_count, true),
   }
 }
 
@@ -55,12 +56,24 @@ fn Search.add_start(edit self, start: Size) {
   if @tree.has(start) { return }
   @costs[start] = 0
   @tree.add_root(start)
-  @enqueue(start)
+}
+
+// Scans the members of one component until none of them can get any cheaper.
+fn Search.settle(edit self, graph: Graph, members: [Size]) {
+  for node in members {
+    @is_waiting[node] = false
+    if @tree.has(node) { @enqueue(node) }
+  }
+
+  while @queue.pop_front() is some(node) {
+    @is_waiting[node] = false
+    if @tree.has(node) { @scan(graph, node) }
+  }
 }
 
 fn Search.enqueue(edit self, node: Size) {
-  if @is_queued[node] { return }
-  @is_queued[node] = true
+  if @is_waiting[node] { return }
+  @is_waiting[node] = true
   @queue.push_back(node)
 }
 
