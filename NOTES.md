@@ -10,3 +10,11 @@
 4. Every cost that I'm given is the exact sum along its path, however large the edges' costs are.
 5. Offsets leave no edge with a negative cost, and I'm only refused them when the graph has a negative loop.
 6. Applying the offsets never changes which path between two nodes is cheapest.
+
+## Other rules
+- Beginning at a start costs 0, but a start's label is lower if a walk from another start gets there for less, and is unbounded if a negative loop leads to it.
+- A start may be listed twice. With no starts, every node is unreachable.
+- A loop whose total is 0 isn't negative, and spoils nothing.
+- Where paths tie, or several loops lead to a node, any one may be returned, but the same input always gets the same one. A node on one negative loop may be blamed on another that leads to it.
+- `lead_in` and `lead_out` needn't be cheap, and may share nodes with the loop.
+- A node's offset is the lowest cost of a walk to it from any node, so it's never positive, and all offsets are 0 if no cost is negative.
