@@ -1,4 +1,7 @@
 // Shortest paths in a directed graph whose edges may have negative costs.
+//
+// Make a `Graph` from a list of edges. `Paths(graph, starts)` then labels each node unreachable,
+// finite or unbounded, and `Offsets(graph)` finds offsets that make every cost nonnegative.
 
 pub module
 

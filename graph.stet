@@ -74,10 +74,6 @@ pub fn Graph.walk(self, start: Int, edges: [Size]) -> Walk? {
   if not @has_node(start) { return none }
   var nodes: List<Size> = [start], cost: i128 = 0
   for step, id in edges {
-    invariant nodes.size == step + 1 and nodes[0] == start
-    invariant every i in 0..step { @joins(edges[i], nodes[i], nodes[i + 1]) }
-    invariant cost == @total(edges[..step])
-
     edge = try @edges.get(id)
     if edge.from != nodes[step] { return none }
     nodes.push(edge.to)

@@ -87,7 +87,10 @@ pub proof fn cheapest_stays_cheapest(offsets: Offsets, a: Walk, b: Walk) {
   require a.start() == b.start(), a.end() == b.end()
   claim offsets.total(a.edges) - offsets.total(b.edges) == a.cost - b.cost
 
+  // One walk is shifted by an amount that depends only on its ends.
   only_the_ends_count(offsets, a)
+
+  // The other has the same ends, so it's shifted by the same amount.
   only_the_ends_count(offsets, b)
 }
 

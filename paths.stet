@@ -30,6 +30,8 @@ pub fn Paths.new(graph: Graph, starts: [Int]) -> Paths fails NoSuchNode {
   Paths { graph, starts: start_set, findings }
 }
 
+// These claims say that no label is too high. `path_to` and `loop_behind` show that none is too
+// low.
 pub fn Paths.label(self, node: Int) -> Label {
   require @graph.has_node(node)
 
