@@ -54,6 +54,7 @@ fn Forest.fits_at(self, graph: Graph, node: Int) -> Bool {
   edge = graph.edges.get(id) else return false
   parent = @get(edge.from) else return false
   edge.to == node
+    and branch.depth < @branches.size
     and parent.depth == branch.depth - 1
     and parent.cost.checked_add(edge.cost) == branch.cost
 }
@@ -61,6 +62,8 @@ fn Forest.fits_at(self, graph: Graph, node: Int) -> Bool {
 // Returns the walk to a node from the root of its tree, or none if the node isn't in the forest.
 pub fn Forest.walk_to(self, graph: Graph, node: Int) -> Walk? {
   proved require @fits(graph)
+  claim never panics
+  claim terminates
   claim (result is not none) == @has(node)
   claim if result is some(walk) {
     graph.has_walk(walk) and @has_root(walk.start()) and walk.end() == node

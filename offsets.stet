@@ -7,6 +7,7 @@ import ./paths { Paths }
 pub type Offsets { pub readonly graph: Graph, values: List<i128> }
   claim @values.size == @graph.node_count
   claim every edge in @graph.edges { edge.cost + @values[edge.from] - @values[edge.to] >= 0 }
+  claim every node, value in @values { is_lowest_cost(@graph, node, value) }
 
 // Offsets cancel out around a loop, so none could make all of this negative one's costs
 // nonnegative.
@@ -18,7 +19,7 @@ NoOffsets is Shown {
   }
 }
 
-// Each node's offset is the lowest cost of a walk to it from anywhere, so it's never positive.
+// Searches from every node at once, and takes each node's cost as its offset.
 pub fn Offsets.new(graph: Graph) -> Offsets fails NoOffsets {
   claim if succeeds { identical(result.graph, graph) }
   claim if fails refusal { graph.has_negative_loop(refusal.cycle) }
@@ -27,18 +28,26 @@ pub fn Offsets.new(graph: Graph) -> Offsets fails NoOffsets {
   var values = List<i128>()
   for node in 0..graph.node_count {
     invariant values.size == node and every i in 0..node { paths.label(i) == :finite(values[i]) }
+    invariant every i in 0..node { is_lowest_cost(graph, i, values[i]) }
 
     if paths.loop_behind(node) is some(found) { fail NoOffsets { cycle: found.cycle } }
     :finite(cost) = paths.label(node) else never
+    proof label_is_lowest(paths, node, cost)
     values.push(cost)
   }
 
   Offsets { graph, values }
 }
 
+// A node's offset is the lowest cost of a walk to it from anywhere.
 pub fn Offsets.at(self, node: Int) -> i128 {
   require @graph.has_node(node)
+  claim is_lowest_cost(@graph, node, result)
+  claim result <= 0
+  claim if every edge in @graph.edges { edge.cost >= 0 } { result == 0 }
 
+  // A walk with no edges gets there for nothing.
+  prove @graph.has_walk(Walk { nodes: [node], edges: [], cost: 0 })
   @values[node]
 }
 
@@ -70,6 +79,17 @@ pub fn Offsets.original_cost(self, from: Int, to: Int, adjusted_total: i128) -> 
   }
 
   adjusted_total - @at(from) + @at(to)
+}
+
+// Whether some walk gets to a node at this cost, and none for less, wherever it starts.
+pub spec fn is_lowest_cost(graph: Graph, node: Int, cost: Int) -> Bool {
+  opaque
+  (any walk: Walk {
+    graph.has_walk(walk) and walk.end() == node and walk.cost == cost
+  })
+    and every walk: Walk {
+      if graph.has_walk(walk) and walk.end() == node { cost <= walk.cost }
+    }
 }
 
 // The sum of the adjusted costs of the edges with these ids.
@@ -113,4 +133,15 @@ proof fn only_the_ends_count(offsets: Offsets, walk: Walk) {
         + offsets.values[walk.start()]
         - offsets.values[walk.nodes[i]]
   }
+}
+
+// If every node is a start, every walk is a route.
+proof fn label_is_lowest(paths: Paths, node: Int, cost: i128) {
+  require every start in 0..paths.graph.node_count { paths.starts.has(start) }
+  require paths.graph.has_node(node), paths.label(node) == :finite(cost)
+  claim is_lowest_cost(paths.graph, node, cost)
+
+  prove paths.path_to(node) is some(path) and paths.is_route(path, node) and path.cost == cost
+
+  unfold is_lowest_cost(paths.graph, node, cost)
 }

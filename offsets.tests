@@ -26,13 +26,18 @@ test "offsets and adjusted costs may be too large for an Int" {
 // Checks offsets against the textbook's search, which is run before and after they're applied.
 fn expect_same_answers(graph: Graph) {
   everywhere = List.filled_by(graph.node_count, node => Int(node))
-  has_loop = plain_labels(graph, everywhere).has(:unbounded)
+  lowest = plain_labels(graph, everywhere)
+  has_loop = lowest.has(:unbounded)
   offsets = Offsets(graph) catch _ {
     expect has_loop
     return
   }
 
   expect not has_loop
+  for node, label in lowest {
+    expect label == :finite(offsets.at(node)) and offsets.at(node) <= 0
+  }
+
   var edges = List<Edge>()
   for id, edge in graph.edges {
     edges.push(Edge { ..edge, cost: Int(offsets.adjusted_cost(id)) })
@@ -57,4 +62,11 @@ test "small graphs keep their cheapest paths" (edges: SmallEdges) {
 
 test "winding graphs keep their cheapest paths" (seed: u64) {
   expect_same_answers(winding_graph(seed))
+}
+
+test "offsets change nothing if no cost is negative" (edges: SmallEdges) {
+  graph = small_graph(edges.filter(((_, _, cost)) => cost >= 0))
+  offsets = Offsets(graph)
+  for node in 0..graph.node_count { expect offsets.at(node) == 0 }
+  for id, edge in graph.edges { expect offsets.adjusted_cost(id) == edge.cost }
 }
