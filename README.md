@@ -51,7 +51,7 @@ Nodes are numbered from 0, and an edge's id is its position in your list. Parall
 | `Offsets(graph)` | Finds the offsets. If there's a negative loop anywhere in the graph, fails with `NoOffsets`, whose `cycle` is one. |
 | `offsets.at(node)` | Returns a node's offset. |
 | `offsets.adjusted_cost(id)` | Returns an edge's `cost + at(from) - at(to)`. |
-| `offsets.original_cost(from, to, total)` | Turns a path's total of adjusted costs back into its real cost. |
+| `offsets.original_cost(from, to, total)` | Turns a path's total of adjusted costs back into its real cost. It requires that the answer, `total - at(from) + at(to)`, fits an i128, as it does for any real path. |
 
 Asking a `Paths` or an `Offsets` about a node or an edge that doesn't exist panics, as a bad index does. `graph.has_node(node)` tests a node first.
 

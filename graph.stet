@@ -103,3 +103,14 @@ pub spec fn Graph.joins(self, id: Int, from: Int, to: Int) -> Bool {
 pub spec fn Graph.total(self, ids: [Size]) -> Int {
   ids.sum(id => if id < @edges.size { @edges[id].cost } else { 0 })
 }
+
+// Whether this many edges could add up to a cost. It's why no sum overflows an i128.
+pub spec fn could_total(cost: Int, edge_count: Int) -> Bool {
+  -(1 << 63) * edge_count <= cost <= (1 << 63) * edge_count
+}
+
+pub proof fn total_is_bounded(graph: Graph, ids: [Size]) {
+  claim could_total(graph.total(ids), ids.size)
+
+  if ids.size > 0 { total_is_bounded(graph, ids[..ids.size - 1]) }
+}

@@ -1,5 +1,5 @@
 // Node offsets that make every cost nonnegative, as in Johnson's algorithm.
-import ./graph { Graph, Walk }
+import ./graph { Graph, Walk, total_is_bounded }
 import ./paths { Paths }
 
 // Applying them adds the offset of the node that an edge leaves to its cost, and subtracts the
@@ -43,17 +43,24 @@ pub fn Offsets.new(graph: Graph) -> Offsets fails NoOffsets {
 pub fn Offsets.at(self, node: Int) -> i128 {
   require @graph.has_node(node)
   claim is_lowest_cost(@graph, node, result)
-  claim result <= 0
+  claim -(1 << 120) <= result <= 0
   claim if every edge in @graph.edges { edge.cost >= 0 } { result == 0 }
 
   // A walk with no edges gets there for nothing.
   prove @graph.has_walk(Walk { nodes: [node], edges: [], cost: 0 })
+  prove every walk: Walk {
+    if @graph.has_walk(walk) { -(1 << 120) <= walk.cost }
+  } by {
+    total_is_bounded(@graph, walk.edges)
+  }
+
   @values[node]
 }
 
 // Returns the cost of the edge with this id, once the offsets are applied.
 pub fn Offsets.adjusted_cost(self, id: Int) -> i128 {
   require 0 <= id < @graph.edges.size
+  claim never panics
   claim result >= 0
   claim result == @exact_cost(id)
 
@@ -61,9 +68,12 @@ pub fn Offsets.adjusted_cost(self, id: Int) -> i128 {
   @at(edge.from) - @at(edge.to) + edge.cost
 }
 
-// Turns the sum of the adjusted costs along a walk back into that walk's own cost.
+// Turns the sum of the adjusted costs along a walk back into that walk's own cost. The answer has
+// to fit an i128, as it does for the total of any walk between these nodes.
 pub fn Offsets.original_cost(self, from: Int, to: Int, adjusted_total: i128) -> i128 {
   require @graph.has_node(from), @graph.has_node(to)
+  require adjusted_total.checked_add(@at(to) - @at(from)) is not none
+  claim never panics
   claim every walk: Walk {
     if @graph.has_walk(walk) and walk.start() == from and walk.end() == to {
       (result == walk.cost) == (adjusted_total == @total(walk.edges))
@@ -78,7 +88,8 @@ pub fn Offsets.original_cost(self, from: Int, to: Int, adjusted_total: i128) -> 
     only_the_ends_count(self, walk)
   }
 
-  adjusted_total - @at(from) + @at(to)
+  // The offsets are subtracted first, since either one alone could take the total out of range.
+  adjusted_total + (@at(to) - @at(from))
 }
 
 // Whether some walk gets to a node at this cost, and none for less, wherever it starts.
@@ -112,6 +123,14 @@ pub proof fn cheapest_stays_cheapest(offsets: Offsets, a: Walk, b: Walk) {
 
   // The other has the same ends, so it's shifted by the same amount.
   only_the_ends_count(offsets, b)
+}
+
+// No walk's total is beyond the limit of `original_cost`.
+pub proof fn every_walk_converts_back(offsets: Offsets, walk: Walk, total: i128) {
+  require offsets.graph.has_walk(walk), total == offsets.total(walk.edges)
+  claim offsets.original_cost(walk.start(), walk.end(), total) == walk.cost
+
+  only_the_ends_count(offsets, walk)
 }
 
 // A graph that has offsets has no negative loop anywhere.

@@ -1,3 +1,6 @@
+import runtime
+import sim
+import tasks
 import ./graph { Edge }
 import ./model { plain_labels }
 import ./samples { SmallEdges, graph_of, small_graph, winding_graph }
@@ -21,6 +24,23 @@ test "offsets and adjusted costs may be too large for an Int" {
   (low, high) = (Int.min_value(), Int.max_value())
   offsets = Offsets(graph_of(3, [(0, 1, low), (1, 2, low), (0, 2, high)]))
   expect offsets.at(2) == 2 * i128(low) and offsets.adjusted_cost(2) == high - 2 * i128(low)
+}
+
+test "a total converts back whenever the answer fits an i128" {
+  (low, high) = (i128.min_value(), i128.max_value())
+  offsets = Offsets(graph_of(2, [(0, 1, -4)]))
+  expect offsets.original_cost(1, 0, high - 4) == high
+  expect offsets.original_cost(0, 1, low + 4) == low
+  expect offsets.original_cost(1, 1, high) == high and offsets.original_cost(1, 1, low) == low
+}
+
+test "a total is refused by the `require` if the answer wouldn't fit" {
+  sim.allow_panics(1)
+  offsets = Offsets(graph_of(2, [(0, 1, -4)]))
+  (from, to, total) =
+    each((1, 0, i128.max_value()), (1, 0, i128.max_value() - 3), (0, 1, i128.min_value() + 3))
+  expect tasks.isolated(() => offsets.original_cost(from, to, total)) fails tasks.StopReport { .. }
+  expect runtime.last_stop() is some(stop) and stop.kind == "Requires"
 }
 
 // Checks offsets against the textbook's search, which is run before and after they're applied.
