@@ -3,7 +3,9 @@ import sim
 import tasks
 import ./graph { Edge }
 import ./model { plain_labels }
-import ./samples { SmallEdges, graph_of, small_graph, winding_graph }
+import ./samples {
+  ExtremeEdges, SmallEdges, extreme_graph, graph_of, small_graph, steep_graph, winding_graph,
+}
 
 test "offsets lift the negative costs, and can be undone" {
   offsets = Offsets(graph_of(4, [(0, 1, 2), (0, 2, 5), (2, 1, -4), (1, 3, 1)]))
@@ -43,21 +45,30 @@ test "a total is refused by the `require` if the answer wouldn't fit" {
   expect runtime.last_stop() is some(stop) and stop.kind == "Requires"
 }
 
-// Checks offsets against the textbook's search, which is run before and after they're applied.
-fn expect_same_answers(graph: Graph) {
-  everywhere = List.filled_by(graph.node_count, node => Int(node))
-  lowest = plain_labels(graph, everywhere)
-  has_loop = lowest.has(:unbounded)
+// Returns a graph's offsets, if it has any, once they've been checked against the textbook's
+// search.
+fn checked_offsets(graph: Graph) -> Offsets? {
+  lowest = plain_labels(graph, List.filled_by(graph.node_count, node => Int(node)))
   offsets = Offsets(graph) catch _ {
-    expect has_loop
-    return
+    expect lowest.has(:unbounded)
+    return none
   }
 
-  expect not has_loop
   for node, label in lowest {
     expect label == :finite(offsets.at(node)) and offsets.at(node) <= 0
   }
 
+  for id, edge in graph.edges {
+    adjusted = offsets.adjusted_cost(id)
+    expect adjusted >= 0 and offsets.original_cost(edge.from, edge.to, adjusted) == edge.cost
+  }
+
+  offsets
+}
+
+// Searches a graph before and after its offsets are applied.
+fn expect_same_answers(graph: Graph) {
+  offsets = checked_offsets(graph) else return
   var edges = List<Edge>()
   for id, edge in graph.edges {
     edges.push(Edge { ..edge, cost: Int(offsets.adjusted_cost(id)) })
@@ -89,4 +100,12 @@ test "offsets change nothing if no cost is negative" (edges: SmallEdges) {
   offsets = Offsets(graph)
   for node in 0..graph.node_count { expect offsets.at(node) == 0 }
   for id, edge in graph.edges { expect offsets.adjusted_cost(id) == edge.cost }
+}
+
+test "extreme costs get the textbook's offsets" (edges: ExtremeEdges) {
+  _ = checked_offsets(extreme_graph(edges))
+}
+
+test "steep graphs get the textbook's offsets" (seed: u64) {
+  _ = checked_offsets(steep_graph(seed))
 }

@@ -17,6 +17,60 @@ pub fn small_graph(edges: SmallEdges) -> Graph {
   Graph(small_node_count, edges.map(((from, to, cost)) => Edge { from, to, cost }))
 }
 
+// Sums of these leave the range of an Int, or cancel out to almost nothing.
+pub type ExtremeCost = near_lowest(Nudge) | near_highest(Nudge) | small(SmallCost) | other(Int)
+pub type Nudge = Int where 0 <= it <= 2
+pub type ExtremeEdges = List<(SmallNode, SmallNode, ExtremeCost)>
+
+pub fn extreme_graph(edges: ExtremeEdges) -> Graph {
+  Graph(small_node_count, edges.map(((from, to, cost)) => Edge { from, to, cost: cost.value() }))
+}
+
+fn ExtremeCost.value(self) -> Int {
+  match self {
+    :near_lowest(nudge) => Int.min_value() + nudge
+    :near_highest(nudge) => Int.max_value() - nudge
+    :small(cost) => cost
+    :other(cost) => cost
+  }
+}
+
+// Each step down the stairs pays about as much as an Int holds, and each step up charges it back.
+// So totals run far outside an Int, while ties and loops are decided by their last few units.
+pub fn steep_graph(seed: u64) -> Graph {
+  var rng = random.new(seed), edges = List<Edge>()
+  (node_count, nodes_per_step) = (rng.between(1, 60), 3)
+  rise = (Int.max_value() - 3) * if rng.below(2) == 0 { 1 } else { -1 }
+  for _ in 0..5 * node_count {
+    from = rng.below(node_count)
+    to = (from + rng.between(-2, nodes_per_step)).clamp(0, node_count - 1)
+    toll = if rng.below(100) == 0 { -4 } else { rng.below(4) }
+    edges.push(Edge { from, to, cost: rise * (to / nodes_per_step - from / nodes_per_step) + toll })
+  }
+
+  Graph(node_count, edges)
+}
+
+// Hundreds of nodes in no order, which range from a few loose trees to one large component. At most
+// two edges have a rebate, so that much of the graph stays finite.
+pub fn sprawling_graph(seed: u64) -> Graph {
+  var rng = random.new(seed), edges = List<Edge>()
+  node_count = rng.between(200, 500)
+  (reach_back, reach_ahead) = (rng.below(12), rng.between(2, 40))
+  heights = List.filled_by(node_count, _ => rng.between(-(1 << 61), 1 << 61))
+  var nodes = List.filled_by(node_count, node => Int(node))
+  rng.shuffle(edit nodes[1..])
+  for _ in 0..rng.between(node_count, 5 * node_count) {
+    place = rng.below(node_count)
+    from = nodes[place]
+    to = nodes[(place + rng.between(-reach_back, reach_ahead)).clamp(0, node_count - 1)]
+    edges.push(Edge { from, to, cost: rng.below(10) + heights[to] - heights[from] })
+  }
+
+  for id in 0..rng.below(3) { edges[id].cost -= 100 }
+  Graph(node_count, edges)
+}
+
 // Most edges lead a few nodes forward and some lead back, so paths are long and loops are local.
 // Hidden heights make about half of the costs negative, but only a rebate can make a loop so.
 pub fn winding_graph(seed: u64) -> Graph {

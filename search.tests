@@ -1,6 +1,9 @@
 import ./findings { Label }
 import ./model { plain_labels }
-import ./samples { SmallEdges, SmallNode, graph_of, small_graph, winding_graph }
+import ./samples {
+  ExtremeEdges, SmallEdges, SmallNode, extreme_graph, graph_of, small_graph, sprawling_graph,
+  steep_graph, winding_graph,
+}
 
 fn labels(graph: Graph, starts: [Int]) -> List<Label> {
   findings = search(graph, starts)
@@ -48,6 +51,23 @@ test "winding graphs get the textbook's labels" (seed: u64) {
   graph = winding_graph(seed)
   starts = [0, graph.node_count / 2]
   expect labels(graph, starts) == plain_labels(graph, starts)
+}
+
+test "extreme costs get the textbook's labels" (edges: ExtremeEdges, start: SmallNode) {
+  graph = extreme_graph(edges)
+  expect labels(graph, [0, start]) == plain_labels(graph, [0, start])
+}
+
+test "steep graphs get the textbook's labels" (seed: u64) {
+  graph = steep_graph(seed)
+  starts = [0, graph.node_count / 2]
+  expect labels(graph, starts) == plain_labels(graph, starts)
+}
+
+test "sprawling graphs get the textbook's labels" (seed: u64) {
+  set_time_limit(120s)
+  graph = sprawling_graph(seed)
+  expect labels(graph, [0, 1, 2]) == plain_labels(graph, [0, 1, 2])
 }
 
 test "every graph of three nodes, with costs of -1 and 1, gets the textbook's labels" {
