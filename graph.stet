@@ -1,5 +1,5 @@
 // Directed graphs with signed costs, and the walks through them.
-import ./adjacency { Adjacency, Exit }
+import ./adjacency { Adjacency, Exit, are_exits, exits_are_exact }
 import ./components { Components }
 
 // Nodes are numbered from 0. An edge's id is its position in the list that the graph was made from.
@@ -31,6 +31,7 @@ pub type Graph {
   components: Frozen<Components>,
 }
   claim every edge in @edges { @has_node(edge.from) and @has_node(edge.to) }
+  claim @adjacency.node_count() == @node_count and @adjacency.indexes(@edges)
 
 // Several edges may join the same two nodes, and an edge may lead from a node to itself.
 pub fn Graph.new(node_count: Size, take edges: List<Edge>) -> Graph fails NoSuchNode {
@@ -53,7 +54,12 @@ pub fn Graph.new(node_count: Size, take edges: List<Edge>) -> Graph fails NoSuch
 
 pub fn Graph.has_node(self, node: Int) -> Bool { 0 <= node < @node_count }
 
-internal fn Graph.exits_of(self, node: Size) -> [Exit] { @adjacency.exits_of(node) }
+internal fn Graph.exits_of(self, node: Size) -> [Exit] {
+  claim if @has_node(node) { are_exits(result, @edges, node) }
+
+  proof if @has_node(node) { exits_are_exact(@adjacency, @edges, node) }
+  @adjacency.exits_of(node)
+}
 
 // Visits the nodes of each strongly connected component, after all the components that lead to it.
 internal fn Graph.each_component(self, visit: fn([Size])) {
