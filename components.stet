@@ -5,6 +5,8 @@ import ./adjacency { Adjacency }
 // Two nodes share a component if each leads to the other. Components are numbered so that no edge
 // leads to a higher number. Component c is nodes[first[c]..first[c + 1]].
 pub type Components { nodes: List<Size> = [], first: List<Size> = [0] }
+  claim @first.size > 0 and @first[0] == 0 and @first[@first.size - 1] == @nodes.size
+  claim every i in 0..@first.size - 1 { @first[i] <= @first[i + 1] <= @nodes.size }
 
 // An open node has been entered, but its component isn't complete. It has its place in `open`.
 type Mark = unseen | open(Size) | closed
@@ -23,8 +25,21 @@ type Explorer {
 }
 
 pub fn Components.new(node_count: Size, adjacency: Adjacency) -> Components {
+  proved require adjacency.node_count() == node_count
+  claim never panics
+  claim terminates
+  claim result.cover(node_count)
+
   var explorer = Explorer { marks: List.filled(node_count, Mark.unseen) }
-  for node in 0..node_count { explorer.explore(adjacency, node) }
+  for node in 0..node_count {
+    invariant explorer.marks.size == node_count
+      and explorer.is_valid([])
+      and explorer.path.is_empty()
+    invariant every done in 0..node { explorer.marks[done] is not :unseen }
+
+    explorer.explore(adjacency, node)
+  }
+
   explorer.found
 }
 
@@ -35,8 +50,21 @@ pub fn Components.members(self, component: Size) -> [Size] {
 }
 
 fn Explorer.explore(edit self, adjacency: Adjacency, start: Size) {
+  proved require start < @marks.size, @marks.size == adjacency.node_count()
+  proved require @is_valid([]), @path.is_empty()
+  claim never panics
+  claim terminates
+  claim @is_valid([]), @path.is_empty(), @has_seen_all_of(old self), @marks[start] is not :unseen
+
   @arrive(start)
   while @path.last() is some(Frame { node, exits_taken }) {
+    invariant @is_valid(@path), @has_seen_all_of(old self), @marks[start] is not :unseen
+    decreases (
+      @unseen_count(),
+      @path.size,
+      if @path.last() is some(top) { (1 << 56) - top.exits_taken } else { 0 },
+    )
+
     if adjacency.exits_of(node).get(exits_taken) is some(exit) {
       @path[@path.size - 1].exits_taken += 1
       @arrive(exit.to)
@@ -48,6 +76,12 @@ fn Explorer.explore(edit self, adjacency: Adjacency, start: Size) {
 }
 
 fn Explorer.arrive(edit self, node: Size) {
+  proved require node < @marks.size, @is_valid(@path)
+  claim never panics
+  claim terminates
+  claim @is_valid(@path), @has_seen_all_of(old self), @marks[node] is not :unseen
+  claim @unseen_count() < (old self).unseen_count() or (@marks == old @marks and @path == old @path)
+
   match @marks[node] {
     :unseen => {
       @marks[node] = :open(@open.size)
@@ -56,6 +90,8 @@ fn Explorer.arrive(edit self, node: Size) {
       @path.push(Frame { node, exits_taken: 0 })
     }
     :open(place) => while @boundaries.last() is some(last) and last > place {
+      invariant @boundaries.size > 0 and @boundaries.is_prefix_of(old @boundaries)
+
       _ = @boundaries.pop()
     }
     :closed => {}
@@ -64,12 +100,78 @@ fn Explorer.arrive(edit self, node: Size) {
 
 // If nothing led back past this node, it and the open nodes after it are a whole component.
 fn Explorer.leave(edit self, node: Size) {
+  proved require @is_valid(@path + [Frame { node, exits_taken: 0 }])
+  claim never panics
+  claim @is_valid(@path), @has_seen_all_of(old self), @unseen_count() <= (old self).unseen_count()
+
   boundary = @boundaries.last() else panic("a node on the path is open")
   if @open[boundary] != node { return }
 
-  for member in @open[boundary..] { @marks[member] = :closed }
+  for done, member in @open[boundary..] {
+    invariant @marks.size == old @marks.size
+    invariant every other, mark in old @marks {
+      @marks[other]
+        == if mark is :open(place) and boundary <= place < boundary + done { :closed } else { mark }
+    }
+
+    @marks[member] = :closed
+  }
+
   @found.nodes.extend(@open[boundary..])
   @found.first.push(@found.nodes.size)
   @open.truncate(boundary)
   _ = @boundaries.pop()
+}
+
+// Whether the components hold every node of a graph, and nothing else.
+pub spec fn Components.cover(self, node_count: Int) -> Bool {
+  (every node in @nodes { node < node_count }) and every node in 0..node_count {
+    any member in @nodes { member == node }
+  }
+}
+
+// Whether the marks and the stacks agree with each other, given the path.
+spec fn Explorer.is_valid(self, path: [Frame]) -> Bool {
+  @marks_are_true() and @is_open_path(path) and @boundaries_lie_on(path)
+}
+
+spec fn Explorer.marks_are_true(self) -> Bool {
+  (every place, node in @open { @place(node) == place })
+    and (every node in @found.nodes { node < @marks.size })
+    and every node, mark in @marks {
+      match mark {
+        :unseen => true
+        :open(place) => place < @open.size and @open[place] == node
+        :closed => @found.nodes.has(node)
+      }
+    }
+}
+
+spec fn Explorer.is_open_path(self, path: [Frame]) -> Bool {
+  every j, frame in path {
+    @place(frame.node) >= 0 and every i in 0..j { @place(path[i].node) < @place(frame.node) }
+  }
+}
+
+spec fn Explorer.boundaries_lie_on(self, path: [Frame]) -> Bool {
+  (@open.is_empty() or @boundaries.first() == 0)
+    and (every j, boundary in @boundaries {
+      every i in 0..j { @boundaries[i] < boundary }
+    })
+    and every boundary in @boundaries {
+      any frame in path { @place(frame.node) == boundary }
+    }
+}
+
+// A node's place in `open`, or -1 if it isn't open.
+spec fn Explorer.place(self, node: Int) -> Int {
+  if @marks.get(node) is some(:open(place)) { place } else { -1 }
+}
+
+spec fn Explorer.unseen_count(self) -> Int { @marks.count(mark => mark is :unseen) }
+
+spec fn Explorer.has_seen_all_of(self, earlier: Explorer) -> Bool {
+  @marks.size == earlier.marks.size and every node, mark in @marks {
+    if mark is :unseen { earlier.marks[node] is :unseen }
+  }
 }

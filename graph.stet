@@ -32,9 +32,12 @@ pub type Graph {
 }
   claim every edge in @edges { @has_node(edge.from) and @has_node(edge.to) }
   claim @adjacency.node_count() == @node_count and @adjacency.indexes(@edges)
+  claim @components.cover(@node_count)
 
 // Several edges may join the same two nodes, and an edge may lead from a node to itself.
 pub fn Graph.new(node_count: Size, take edges: List<Edge>) -> Graph fails NoSuchNode {
+  claim never panics
+  claim terminates
   claim succeeds
     == every edge in old edges { 0 <= edge.from < node_count and 0 <= edge.to < node_count }
 
