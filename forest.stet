@@ -1,5 +1,5 @@
 // Trees in a graph, which hold a walk to each of their nodes in constant space per node.
-import ./graph { Graph, Walk }
+import ./graph { Graph, Walk, could_total }
 
 // How a node is reached from its tree's root: by `depth` edges that add up to `cost`, the last of
 // which is `via`.
@@ -20,18 +20,45 @@ pub fn Forest.has_root(self, node: Int) -> Bool {
 
 // Adds these roots and all that they lead to, breadth first, and returns the nodes that were new.
 pub fn Forest.spread(edit self, graph: Graph, roots: [Int]) -> List<Size> {
+  spec before = old self
+  proved require @is_complete(graph), every node in roots { graph.has_node(node) }
+  claim never panics
+  claim terminates
+  claim @is_complete(graph), every node in roots { @has(node) }
+  claim @has_grown(graph, before, roots, result)
+
   @branches.grow_to(graph.node_count, none)
   var added = List<Size>(), visited = 0
-  for node in roots {
+  for done, node in roots {
+    invariant @has_grown(graph, before, roots, added), @is_true_to(graph)
+    invariant @is_tallied(added)
+    invariant every i in 0..done { @has(roots[i]) }
+
     if @has(node) { continue }
     @branches[node] = root
     added.push(node)
   }
 
   while added.get(visited) is some(node) {
+    invariant @has_grown(graph, before, roots, added), @is_true_to(graph)
+    invariant @is_tallied(added), 0 <= visited <= added.size
+    invariant every start in roots { @has(start) }
+    invariant every i in 0..visited { @is_closed_at(graph, added[i]) }
+    decreases graph.node_count - visited
+
     visited += 1
     parent = @get(node) else panic("an added node has a branch")
-    for exit in graph.exits_of(node) {
+    exits = graph.exits_of(node)
+    for done, exit in exits {
+      invariant @has_grown(graph, before, roots, added), @is_true_to(graph)
+      invariant @is_tallied(added),
+        visited <= added.size,
+        added[visited - 1] == node,
+        @get(node) == parent
+      invariant every start in roots { @has(start) }
+      invariant every i in 0..visited - 1 { @is_closed_at(graph, added[i]) }
+      invariant every i in 0..done { @has(exits[i].to) }
+
       if @has(exit.to) { continue }
       cost = parent.cost + exit.cost
       @branches[exit.to] = Branch { cost, depth: parent.depth + 1, via: exit.id }
@@ -88,4 +115,48 @@ pub fn Forest.walk_to(self, graph: Graph, node: Int) -> Walk? {
   }
 
   Walk { nodes, edges, cost: last.cost }
+}
+
+// Whether the forest fits the graph, and no edge leads out of it.
+pub spec fn Forest.is_complete(self, graph: Graph) -> Bool {
+  @is_true_to(graph) and every edge in graph.edges {
+    if @has(edge.from) { @has(edge.to) }
+  }
+}
+
+spec fn Forest.is_true_to(self, graph: Graph) -> Bool {
+  @fits(graph) and every node in 0..@branches.size {
+    if @get(node) is some(branch) { could_total(branch.cost, branch.depth) }
+  }
+}
+
+spec fn Forest.is_closed_at(self, graph: Graph, node: Int) -> Bool {
+  every edge in graph.edges {
+    if edge.from == node { @has(edge.to) }
+  }
+}
+
+// Whether the forest has gained just the added nodes, and no roots but these.
+pub spec fn Forest.has_grown(
+  self,
+  graph: Graph,
+  before: Forest,
+  roots: [Int],
+  added: [Size],
+) -> Bool {
+  @branches.size == graph.node_count
+    and (every node in added { @has(node) and not before.has(node) })
+    and every node in 0..graph.node_count {
+      if before.has(node) {
+        @get(node) == before.get(node)
+      } else {
+        (added.has(node) or not @has(node)) and (roots.has(node) or not @has_root(node))
+      }
+    }
+}
+
+// Whether each added node took a free place, and is no deeper than the number added before it.
+spec fn Forest.is_tallied(self, added: [Size]) -> Bool {
+  added.size + @branches.count(branch => branch is none) <= @branches.size
+    and every i, node in added { @get(node) is some(branch) and branch.depth <= i }
 }

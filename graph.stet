@@ -28,7 +28,7 @@ pub type Graph {
   pub readonly node_count: Size,
   pub readonly edges: Frozen<List<Edge>>,
   adjacency: Frozen<Adjacency>,
-  components: Frozen<Components>,
+  internal readonly components: Frozen<Components>,
 }
   claim every edge in @edges { @has_node(edge.from) and @has_node(edge.to) }
   claim @adjacency.node_count() == @node_count and @adjacency.indexes(@edges)
@@ -62,11 +62,6 @@ internal fn Graph.exits_of(self, node: Size) -> [Exit] {
 
   proof if @has_node(node) { exits_are_exact(@adjacency, @edges, node) }
   @adjacency.exits_of(node)
-}
-
-// Visits the nodes of each strongly connected component, after all the components that lead to it.
-internal fn Graph.each_component(self, visit: fn([Size])) {
-  for component in reverse 0..@components.count() { visit(@components.members(component)) }
 }
 
 // Follows the edges with these ids from a node, and adds up their costs. Returns none if the node

@@ -31,11 +31,16 @@ type Search {
   loops: Map<Size, Walk> = Map(),
 }
 
-// Every start has to be a node of the graph.
 pub fn search(graph: Graph, starts: [Int]) -> Findings {
+  proved require every start in starts { graph.has_node(start) }
+
   var state = Search(graph.node_count)
   for start in starts { state.add_start(start) }
-  graph.each_component(members => state.settle(graph, members))
+  for component in reverse 0..graph.components.count() {
+    invariant state.fallout.is_complete(graph)
+
+    state.settle(graph, graph.components.members(component))
+  }
 
   var approaches = Forest {}
   if not state.loops.is_empty() { _ = approaches.spread(graph, starts) }
@@ -60,6 +65,9 @@ fn Search.add_start(edit self, start: Size) {
 
 // Scans the members of one component until none of them can get any cheaper.
 fn Search.settle(edit self, graph: Graph, members: [Size]) {
+  proved require @fallout.is_complete(graph)
+  claim @fallout.is_complete(graph)
+
   for node in members {
     @is_waiting[node] = false
     if @tree.has(node) { @enqueue(node) }
@@ -79,6 +87,9 @@ fn Search.enqueue(edit self, node: Size) {
 
 // Offers each of a node's neighbors the path through it.
 fn Search.scan(edit self, graph: Graph, node: Size) {
+  proved require @fallout.is_complete(graph)
+  claim @fallout.is_complete(graph)
+
   cost = @costs[node]
   for exit in graph.exits_of(node) {
     offer = cost + exit.cost
@@ -112,6 +123,9 @@ fn Search.trace_loop(self, graph: Graph, node: Size, exit: Exit) -> Walk {
 
 // Takes all that a negative loop leads to out of the search, along with the loop itself.
 fn Search.remove_fallout(edit self, graph: Graph, take cycle: Walk) {
+  proved require @fallout.is_complete(graph), graph.has_walk(cycle)
+  claim @fallout.is_complete(graph)
+
   start = cycle.start()
   @loops[start] = cycle
   for node in @fallout.spread(graph, [start]) {
