@@ -25,6 +25,9 @@ pub fn Findings.label(self, node: Int) -> Label {
 // Whether the evidence shows that every label is right. This takes one pass over the graph, and
 // relies on nothing about how the search went.
 pub fn Findings.are_sound(self, graph: Graph, starts: Set<Int>) -> Bool {
+  claim never panics
+  claim terminates
+
   @have_witnesses(graph, starts) and @are_settled(graph, starts)
 }
 

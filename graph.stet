@@ -67,12 +67,15 @@ internal fn Graph.exits_of(self, node: Size) -> [Exit] {
 // Follows the edges with these ids from a node, and adds up their costs. Returns none if the node
 // or an edge doesn't exist, or if an edge doesn't begin where the walk has got to.
 pub fn Graph.walk(self, start: Int, edges: [Size]) -> Walk? {
+  claim never panics
+  claim terminates
+  claim if @can_follow(start, edges) { result is not none }
   claim if result is some(walk) {
     @has_walk(walk) and walk.start() == start and walk.edges == edges
   }
 
   claim every walk: Walk {
-    if @has_walk(walk) and walk.start() == start and walk.edges == edges { result is not none }
+    if @has_walk(walk) and walk.start() == start and walk.edges == edges { result == walk }
   }
 
   if not @has_node(start) { return none }
@@ -98,6 +101,13 @@ pub spec fn Graph.has_walk(self, walk: Walk) -> Bool {
 
 pub spec fn Graph.has_negative_loop(self, walk: Walk) -> Bool {
   @has_walk(walk) and walk.start() == walk.end() and walk.cost < 0
+}
+
+// Whether each of these edges begins where the one before it ends.
+pub spec fn Graph.can_follow(self, start: Int, ids: [Size]) -> Bool {
+  @has_node(start) and (every id in ids { id < @edges.size }) and every i, id in ids {
+    @edges[id].from == if i == 0 { start } else { @edges[ids[i - 1]].to }
+  }
 }
 
 pub spec fn Graph.joins(self, id: Int, from: Int, to: Int) -> Bool {

@@ -42,6 +42,7 @@ pub fn Offsets.new(graph: Graph) -> Offsets fails NoOffsets {
 // A node's offset is the lowest cost of a walk to it from anywhere.
 pub fn Offsets.at(self, node: Int) -> i128 {
   require @graph.has_node(node)
+  claim never panics
   claim is_lowest_cost(@graph, node, result)
   claim -(1 << 120) <= result <= 0
   claim if every edge in @graph.edges { edge.cost >= 0 } { result == 0 }

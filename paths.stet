@@ -34,6 +34,8 @@ pub fn Paths.new(graph: Graph, starts: [Int]) -> Paths fails NoSuchNode {
 // low.
 pub fn Paths.label(self, node: Int) -> Label {
   require @graph.has_node(node)
+  claim never panics
+  claim terminates
 
   // No walk from a start gets to an unreachable node, or to a finite one for less than its cost.
   claim every walk: Walk {
@@ -65,6 +67,8 @@ pub fn Paths.label(self, node: Int) -> Label {
 // Returns a cheapest path to a node from a start, or none if the node isn't finite.
 pub fn Paths.path_to(self, node: Int) -> Walk? {
   require @graph.has_node(node)
+  claim never panics
+  claim terminates
   claim (result is not none) == (@label(node) is :finite(_))
   claim if result is some(path) { @is_route(path, node) and @label(node) == :finite(path.cost) }
 
@@ -74,6 +78,8 @@ pub fn Paths.path_to(self, node: Int) -> Walk? {
 // Returns a loop that makes a node unbounded, or none if the node isn't unbounded.
 pub fn Paths.loop_behind(self, node: Int) -> NegativeLoop? {
   require @graph.has_node(node)
+  claim never panics
+  claim terminates
   claim (result is not none) == (@label(node) is :unbounded)
   claim if result is some(found) { @is_to_blame(found, node) }
 
