@@ -9,10 +9,12 @@
 // Otherwise a graph with no loops at all could take quadratic time.
 //
 // No path in the trees repeats a node, so costs stay far inside an i128 even if there are loops.
+part proofs/search
+
 import ./adjacency { Exit }
 import ./findings { Findings }
 import ./forest { Branch, Forest }
-import ./graph { Graph, Walk }
+import ./graph { Graph, Walk, could_total }
 import ./preorder { Preorder }
 
 // With these for costs, one comparison decides whether an edge improves on a node of any kind.
@@ -33,11 +35,19 @@ type Search {
 
 pub fn search(graph: Graph, starts: [Int]) -> Findings {
   proved require every start in starts { graph.has_node(start) }
+  claim never panics
+  claim terminates
 
   var state = Search(graph.node_count)
-  for start in starts { state.add_start(start) }
+  for start in starts {
+    invariant state.is_valid(graph), every via in state.vias { via is none }
+    invariant state.fallout.branches.is_empty()
+
+    state.add_start(start)
+  }
+
   for component in reverse 0..graph.components.count() {
-    invariant state.fallout.is_complete(graph)
+    invariant state.is_valid(graph)
 
     state.settle(graph, graph.components.members(component))
   }
@@ -65,15 +75,22 @@ fn Search.add_start(edit self, start: Size) {
 
 // Scans the members of one component until none of them can get any cheaper.
 fn Search.settle(edit self, graph: Graph, members: [Size]) {
-  proved require @fallout.is_complete(graph)
-  claim @fallout.is_complete(graph)
+  proved require @is_valid(graph), every node in members { graph.has_node(node) }
+  claim never panics
+  claim terminates
+  claim @is_valid(graph)
 
   for node in members {
+    invariant @is_valid(graph)
+
     @is_waiting[node] = false
     if @tree.has(node) { @enqueue(node) }
   }
 
   while @queue.pop_front() is some(node) {
+    invariant @is_valid(graph)
+    decreases @work_left()
+
     @is_waiting[node] = false
     if @tree.has(node) { @scan(graph, node) }
   }
@@ -87,17 +104,24 @@ fn Search.enqueue(edit self, node: Size) {
 
 // Offers each of a node's neighbors the path through it.
 fn Search.scan(edit self, graph: Graph, node: Size) {
-  proved require @fallout.is_complete(graph)
-  claim @fallout.is_complete(graph)
+  proved require @is_valid(graph), @tree.holds(node)
+  claim never panics
+  claim terminates
+  claim @is_valid(graph), @work_left() <= (old self).work_left()
 
   cost = @costs[node]
   for exit in graph.exits_of(node) {
+    invariant @is_valid(graph), @work_left() <= (old self).work_left()
+    invariant @tree.holds(node), @costs[node] == cost
+
     offer = cost + exit.cost
     if offer >= @costs[exit.to] { continue }
 
+    spec uncut = @tree
     @tree.cut_off(exit.to)
+    prove @is_valid_except(graph, exit.to), @can_climb_to(graph, uncut, exit.to)
     if not @tree.has(node) {
-      @remove_fallout(graph, @trace_loop(graph, node, exit))
+      @remove_fallout(graph, @trace_loop(graph, node, exit, proof_only(uncut)))
       return
     }
 
@@ -109,9 +133,26 @@ fn Search.scan(edit self, graph: Graph, node: Size) {
 }
 
 // Returns the loop that's made by an exit from a node to itself, or to one of its ancestors.
-fn Search.trace_loop(self, graph: Graph, node: Size, exit: Exit) -> Walk {
+fn Search.trace_loop(
+  self,
+  graph: Graph,
+  node: Size,
+  exit: Exit,
+  uncut: ProofOnly<Preorder>,
+) -> Walk {
+  proved require @can_climb_to(graph, uncut, exit.to), @has_lost(uncut, node)
+  proved require exit.leaves(graph.edges, node), @costs[node] + exit.cost < @costs[exit.to]
+  claim never panics
+  claim terminates
+  claim graph.has_negative_loop(result), result.start() == exit.to
+
   var ids: List<Size> = [exit.id], at = node
   while at != exit.to {
+    invariant @has_lost(uncut, at), ids.size > 0, ids[0] == exit.id
+    invariant graph.can_follow(at, ids.reversed())
+    invariant graph.total(ids) == @costs[node] + exit.cost - @costs[at]
+    decreases uncut.level(at)
+
     id = @vias[at] else panic("a node that has an ancestor isn't a root")
     ids.push(id)
     at = graph.edges[id].from
@@ -123,12 +164,30 @@ fn Search.trace_loop(self, graph: Graph, node: Size, exit: Exit) -> Walk {
 
 // Takes all that a negative loop leads to out of the search, along with the loop itself.
 fn Search.remove_fallout(edit self, graph: Graph, take cycle: Walk) {
-  proved require @fallout.is_complete(graph), graph.has_walk(cycle)
-  claim @fallout.is_complete(graph)
+  proved require @is_valid_except(graph, cycle.start()), graph.has_negative_loop(cycle)
+  claim never panics
+  claim terminates
+  claim @is_valid(graph), @work_left() <= (old self).work_left()
 
   start = cycle.start()
   @loops[start] = cycle
-  for node in @fallout.spread(graph, [start]) {
+  fallen = @fallout.spread(graph, [start])
+  for done, node in fallen {
+    invariant @has_room_for(graph),
+      @tree.has_only_lost_nodes(old @tree),
+      headroom(@costs) <= headroom(old @costs)
+    invariant every i in 0..done {
+      @costs[fallen[i]] == bottomless and not @tree.holds(fallen[i])
+    }
+
+    invariant every other, cost in @costs {
+      cost == (old @costs)[other] or (cost == bottomless and @fallout.has(other))
+    }
+
+    invariant every other in 0..graph.node_count {
+      if @is_priced(other) { @follows_via(graph, other) }
+    }
+
     @tree.cut_off(node)
     @costs[node] = bottomless
   }
