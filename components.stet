@@ -130,6 +130,13 @@ pub spec fn Components.cover(self, node_count: Int) -> Bool {
   }
 }
 
+// Whether a node is in a component with a lower number than this.
+pub spec fn Components.has_below(self, component: Int, node: Int) -> Bool {
+  require 0 <= component <= @count()
+
+  any at in 0..@first[component] { @nodes.get(at) == node }
+}
+
 // Whether the marks and the stacks agree with each other, given the path.
 spec fn Explorer.is_valid(self, path: [Frame]) -> Bool {
   @marks_are_true() and @is_open_path(path) and @boundaries_lie_on(path)

@@ -65,6 +65,13 @@ fn is_at_most(label: Label, base: Label, cost: Int) -> Bool {
   }
 }
 
+// Whether `are_sound` accepts the findings, given a set of these starts.
+pub spec fn Findings.will_pass(self, graph: Graph, starts: [Int]) -> Bool {
+  every set: Set<Int> {
+    if every node: Int { set.has(node) == starts.has(node) } { @are_sound(graph, set) }
+  }
+}
+
 // Sound findings leave out no walk, wherever it starts, and none beats the label at its end.
 pub proof fn no_walk_does_better(findings: Findings, graph: Graph, starts: Set<Int>, walk: Walk) {
   require findings.are_sound(graph, starts), graph.has_walk(walk)

@@ -21,6 +21,8 @@ NoOffsets is Shown {
 
 // Searches from every node at once, and takes each node's cost as its offset.
 pub fn Offsets.new(graph: Graph) -> Offsets fails NoOffsets {
+  claim never panics
+  claim terminates
   claim if succeeds { identical(result.graph, graph) }
   claim if fails refusal { graph.has_negative_loop(refusal.cycle) }
 

@@ -13,6 +13,8 @@ pub data NegativeLoop { lead_in: Walk, cycle: Walk, lead_out: Walk }
 // Labels every node by the walks that reach it from any of the starts, each of which costs nothing
 // to begin at.
 pub fn Paths.new(graph: Graph, starts: [Int]) -> Paths fails NoSuchNode {
+  claim never panics
+  claim terminates
   claim succeeds == every start in starts { graph.has_node(start) }
   claim if succeeds { identical(result.graph, graph) }
   claim if succeeds {
@@ -23,7 +25,8 @@ pub fn Paths.new(graph: Graph, starts: [Int]) -> Paths fails NoSuchNode {
     fail NoSuchNode { node, node_count: graph.node_count }
   }
 
-  // The search isn't proved, so all that's claimed of a Paths rests on this check.
+  // The search is proved to pass this check. The claims about answers rest on the check alone, so
+  // they hold however the search is changed.
   findings = search(graph, starts)
   start_set = Set.of(starts)
   if not findings.are_sound(graph, start_set) { panic("the search's findings failed their check") }

@@ -15,7 +15,7 @@ import ./adjacency { Exit }
 import ./findings { Findings }
 import ./forest { Branch, Forest }
 import ./graph { Graph, Walk, could_total }
-import ./preorder { Preorder }
+import ./preorder { Preorder, depth_is_bounded }
 
 // With these for costs, one comparison decides whether an edge improves on a node of any kind.
 const unreached = i128.max_value()
@@ -31,15 +31,21 @@ type Search {
   is_waiting: List<Bool>,
   fallout: Forest = Forest {},
   loops: Map<Size, Walk> = Map(),
+  starts: ProofOnly<List<Int>>,
+  staleness: ProofOnly<Staleness>,
 }
 
 pub fn search(graph: Graph, starts: [Int]) -> Findings {
   proved require every start in starts { graph.has_node(start) }
   claim never panics
   claim terminates
+  claim result.will_pass(graph, starts)
 
-  var state = Search(graph.node_count)
-  for start in starts {
+  var state = Search(graph.node_count, proof_only(starts))
+  for done, start in starts {
+    invariant state.is_grounded(graph), state.starts == starts
+    invariant every is_waiting in state.is_waiting { is_waiting }
+    invariant every i in 0..done { state.costs[starts[i]] <= 0 }
     invariant state.is_valid(graph), every via in state.vias { via is none }
     invariant state.fallout.branches.is_empty()
 
@@ -47,7 +53,11 @@ pub fn search(graph: Graph, starts: [Int]) -> Findings {
   }
 
   for component in reverse 0..graph.components.count() {
-    invariant state.is_valid(graph)
+    invariant state.is_on_track(graph, none)
+    invariant state.starts == starts, every start in starts { state.costs[start] <= 0 }
+    invariant every node, is_waiting in state.is_waiting {
+      if is_waiting { graph.components.has_below(component, node) }
+    }
 
     state.settle(graph, graph.components.members(component))
   }
@@ -55,15 +65,20 @@ pub fn search(graph: Graph, starts: [Int]) -> Findings {
   var approaches = Forest {}
   if not state.loops.is_empty() { _ = approaches.spread(graph, starts) }
   cheapest = Forest { branches: List.filled_by(graph.node_count, node => state.branch(node)) }
-  Findings { cheapest, fallout: state.fallout, loops: state.loops, approaches }
+  spec finished = state
+  findings = Findings { cheapest, fallout: state.fallout, loops: state.loops, approaches }
+  proof finished_search_passes(finished, graph, findings)
+  findings
 }
 
-fn Search.new(node_count: Size) -> Search {
+fn Search.new(node_count: Size, starts: ProofOnly<List<Int>>) -> Search {
   Search {
     costs: List.filled(node_count, unreached),
     vias: List.filled(node_count, none),
     tree: Preorder(node_count),
     is_waiting: List.filled(node_count, true),
+    starts,
+    staleness: proof_only(Staleness { counts: [] }),
   }
 }
 
@@ -75,20 +90,25 @@ fn Search.add_start(edit self, start: Size) {
 
 // Scans the members of one component until none of them can get any cheaper.
 fn Search.settle(edit self, graph: Graph, members: [Size]) {
-  proved require @is_valid(graph), every node in members { graph.has_node(node) }
+  proved require @is_on_track(graph, none)
+  proved require every node in members { graph.has_node(node) }
   claim never panics
   claim terminates
-  claim @is_valid(graph)
+  claim @is_on_track(graph, none)
+  claim @has_advanced(old self), @queue.is_empty(), every node in members { not @is_deferred(node) }
 
-  for node in members {
-    invariant @is_valid(graph)
+  for done, node in members {
+    invariant @is_on_track(graph, none)
+    invariant @has_advanced(old self), every i in 0..done { not @is_deferred(members[i]) }
 
+    prove graph.has_node(node)
     @is_waiting[node] = false
     if @tree.has(node) { @enqueue(node) }
   }
 
   while @queue.pop_front() is some(node) {
-    invariant @is_valid(graph)
+    invariant @is_on_track(graph, none)
+    invariant @has_advanced(old self), every member in members { not @is_deferred(member) }
     decreases @work_left()
 
     @is_waiting[node] = false
@@ -104,15 +124,20 @@ fn Search.enqueue(edit self, node: Size) {
 
 // Offers each of a node's neighbors the path through it.
 fn Search.scan(edit self, graph: Graph, node: Size) {
-  proved require @is_valid(graph), @tree.holds(node)
+  proved require @is_on_track(graph, node)
+  proved require @tree.holds(node)
   claim never panics
   claim terminates
-  claim @is_valid(graph), @work_left() <= (old self).work_left()
+  claim @is_on_track(graph, none)
+  claim @has_advanced(old self), @work_left() <= (old self).work_left()
 
   cost = @costs[node]
-  for exit in graph.exits_of(node) {
-    invariant @is_valid(graph), @work_left() <= (old self).work_left()
+  exits = graph.exits_of(node)
+  for done, exit in exits {
+    invariant @is_on_track(graph, node)
+    invariant @has_advanced(old self), @work_left() <= (old self).work_left()
     invariant @tree.holds(node), @costs[node] == cost
+    invariant every i in 0..done { @costs[exits[i].to] <= cost + exits[i].cost }
 
     offer = cost + exit.cost
     if offer >= @costs[exit.to] { continue }
@@ -120,16 +145,33 @@ fn Search.scan(edit self, graph: Graph, node: Size) {
     spec uncut = @tree
     @tree.cut_off(exit.to)
     prove @is_valid_except(graph, exit.to), @can_climb_to(graph, uncut, exit.to)
+    prove @is_grounded(graph), @misses_no_saving(graph, node)
     if not @tree.has(node) {
       @remove_fallout(graph, @trace_loop(graph, node, exit, proof_only(uncut)))
       return
     }
 
-    @costs[exit.to] = offer
-    @vias[exit.to] = exit.id
-    @tree.add_child(exit.to, node)
-    @enqueue(exit.to)
+    @accept(graph, node, exit, offer)
   }
+}
+
+// Puts the node at the end of an exit into the tree, at the lower cost that it was offered.
+fn Search.accept(edit self, graph: Graph, node: Size, exit: Exit, offer: i128) {
+  proved require @is_valid_except(graph, exit.to),
+    @is_grounded(graph),
+    @misses_no_saving(graph, node)
+  proved require exit.leaves(graph.edges, node), @tree.holds(node), not @tree.holds(exit.to)
+  proved require offer == @costs[node] + exit.cost, offer < @costs[exit.to]
+  claim never panics
+  claim @is_on_track(graph, node), @tree.holds(node)
+  claim @has_advanced(old self), @work_left() <= (old self).work_left()
+  claim @costs == (old @costs).with_item_at(exit.to, offer)
+
+  @costs[exit.to] = offer
+  @vias[exit.to] = exit.id
+  @tree.add_child(exit.to, node)
+  @enqueue(exit.to)
+  @staleness = proof_only(@staleness.aged(@tree))
 }
 
 // Returns the loop that's made by an exit from a node to itself, or to one of its ancestors.
@@ -165,9 +207,11 @@ fn Search.trace_loop(
 // Takes all that a negative loop leads to out of the search, along with the loop itself.
 fn Search.remove_fallout(edit self, graph: Graph, take cycle: Walk) {
   proved require @is_valid_except(graph, cycle.start()), graph.has_negative_loop(cycle)
+  proved require @is_grounded(graph), @misses_no_saving(graph, none), @is_priced(cycle.start())
   claim never panics
   claim terminates
-  claim @is_valid(graph), @work_left() <= (old self).work_left()
+  claim @is_on_track(graph, none)
+  claim @has_advanced(old self), @work_left() <= (old self).work_left()
 
   start = cycle.start()
   @loops[start] = cycle
