@@ -96,7 +96,7 @@ pub fn Forest.walk_to(self, graph: Graph, node: Int) -> Walk? {
     graph.has_walk(walk) and @has_root(walk.start()) and walk.end() == node
   }
 
-  claim if result is some(walk) { @get(node)?.cost == walk.cost }
+  claim if result is some(walk) { @get(node)?.cost == walk.cost and walk.repeats_no_node() }
 
   last = try @get(node)
   var nodes = List<Size>.filled(last.depth + 1, node), edges = List<Size>.filled(last.depth, 0)
@@ -105,6 +105,7 @@ pub fn Forest.walk_to(self, graph: Graph, node: Int) -> Walk? {
       and edges.size == last.depth
       and nodes[last.depth] == node
     invariant every i in step..last.depth { graph.joins(edges[i], nodes[i], nodes[i + 1]) }
+    invariant every i in step..=last.depth { @get(nodes[i])?.depth == i }
     invariant @get(nodes[step]) is some(branch)
       and branch.depth == step
       and branch.cost + graph.total(edges[step..]) == last.cost

@@ -99,6 +99,8 @@ pub spec fn Graph.has_walk(self, walk: Walk) -> Bool {
     and walk.cost == @total(walk.edges)
 }
 
+pub spec fn Walk.repeats_no_node(self) -> Bool { @nodes.all_distinct(node => node) }
+
 pub spec fn Graph.has_negative_loop(self, walk: Walk) -> Bool {
   @has_walk(walk) and walk.start() == walk.end() and walk.cost < 0
 }

@@ -74,6 +74,7 @@ pub fn Paths.path_to(self, node: Int) -> Walk? {
   claim terminates
   claim (result is not none) == (@label(node) is :finite(_))
   claim if result is some(path) { @is_route(path, node) and @label(node) == :finite(path.cost) }
+  claim if result is some(path) { path.repeats_no_node() }
 
   @findings.cheapest.walk_to(@graph, node)
 }
@@ -85,6 +86,9 @@ pub fn Paths.loop_behind(self, node: Int) -> NegativeLoop? {
   claim terminates
   claim (result is not none) == (@label(node) is :unbounded)
   claim if result is some(found) { @is_to_blame(found, node) }
+  claim if result is some(found) {
+    found.lead_in.repeats_no_node() and found.lead_out.repeats_no_node()
+  }
 
   if @label(node) is not :unbounded { return none }
   lead_out = @findings.fallout.walk_to(@graph, node) else never
