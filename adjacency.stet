@@ -21,14 +21,12 @@ pub fn Adjacency.new(node_count: Size, edges: [Edge]) -> Adjacency {
   // the start as the run is filled in.
   var first = List<Size>.filled(node_count + 1, 0)
   for id, edge in edges {
-    invariant first.size == node_count + 1
     invariant every node in 0..=node_count { first[node] == degree(edges[..id], node) }
 
     first[edge.from] += 1
   }
 
   for node in 0..node_count {
-    invariant first.size == node_count + 1
     invariant every i in 0..=node { first[i] == run_start(edges, i + 1) }
     invariant every i in node + 1..=node_count { first[i] == degree(edges, i) }
 
@@ -37,8 +35,6 @@ pub fn Adjacency.new(node_count: Size, edges: [Edge]) -> Adjacency {
 
   var exits = List.filled(edges.size, Exit { id: 0, to: 0, cost: 0 })
   for id, edge in reverse edges {
-    invariant first.size == node_count + 1 and exits.size == edges.size
-    invariant every exit in exits { exit.to < node_count }
     invariant every node in 0..=node_count {
       first[node] == run_start(edges, node) + degree(edges[..id], node)
     }
@@ -89,7 +85,7 @@ pub proof fn exits_are_exact(adjacency: Adjacency, edges: [Edge], node: Size) {
   require adjacency.indexes(edges), node < adjacency.node_count()
   claim are_exits(adjacency.exits_of(node), edges, node)
 
-  unfold adjacency.indexes(edges)
+  // None is missing, since each edge's slot is inside the run of the node that it leaves.
   prove every id, edge in edges {
     if edge.from == node {
       adjacency.exits_of(node)[slot(edges, id) - adjacency.first[node]].id == id

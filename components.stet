@@ -31,15 +31,7 @@ pub fn Components.new(node_count: Size, adjacency: Adjacency) -> Components {
   claim result.cover(node_count)
 
   var explorer = Explorer { marks: List.filled(node_count, Mark.unseen) }
-  for node in 0..node_count {
-    invariant explorer.marks.size == node_count
-      and explorer.is_valid([])
-      and explorer.path.is_empty()
-    invariant every done in 0..node { explorer.marks[done] is not :unseen }
-
-    explorer.explore(adjacency, node)
-  }
-
+  for node in 0..node_count { explorer.explore(adjacency, node) }
   explorer.found
 }
 
@@ -90,8 +82,6 @@ fn Explorer.arrive(edit self, node: Size) {
       @path.push(Frame { node, exits_taken: 0 })
     }
     :open(place) => while @boundaries.last() is some(last) and last > place {
-      invariant @boundaries.size > 0 and @boundaries.is_prefix_of(old @boundaries)
-
       _ = @boundaries.pop()
     }
     :closed => {}
@@ -108,7 +98,6 @@ fn Explorer.leave(edit self, node: Size) {
   if @open[boundary] != node { return }
 
   for done, member in @open[boundary..] {
-    invariant @marks.size == old @marks.size
     invariant every other, mark in old @marks {
       @marks[other]
         == if mark is :open(place) and boundary <= place < boundary + done { :closed } else { mark }

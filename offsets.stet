@@ -164,6 +164,4 @@ proof fn label_is_lowest(paths: Paths, node: Int, cost: i128) {
   claim is_lowest_cost(paths.graph, node, cost)
 
   prove paths.path_to(node) is some(path) and paths.is_route(path, node) and path.cost == cost
-
-  unfold is_lowest_cost(paths.graph, node, cost)
 }

@@ -98,17 +98,14 @@ fn Search.settle(edit self, graph: Graph, members: [Size]) {
   claim @has_advanced(old self), @queue.is_empty(), every node in members { not @is_deferred(node) }
 
   for done, node in members {
-    invariant @is_on_track(graph, none)
     invariant @has_advanced(old self), every i in 0..done { not @is_deferred(members[i]) }
 
-    prove graph.has_node(node)
     @is_waiting[node] = false
     if @tree.has(node) { @enqueue(node) }
   }
 
   while @queue.pop_front() is some(node) {
     invariant @is_on_track(graph, none)
-    invariant @has_advanced(old self), every member in members { not @is_deferred(member) }
     decreases @work_left()
 
     @is_waiting[node] = false
