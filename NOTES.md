@@ -10,6 +10,7 @@
 4. Every cost that I'm given is the exact sum along its path, however large the edges' costs are.
 5. Offsets leave no edge with a negative cost, and I'm only refused them when the graph has a negative loop.
 6. Applying the offsets never changes which path between two nodes is cheapest.
+7. Every search ends and gives me an answer, whatever the graph and its costs.
 
 ## Other rules
 - Beginning at a start costs 0, but a start's label is lower if a walk from another start gets there for less, and is unbounded if a negative loop leads to it.

@@ -61,15 +61,24 @@ With a million nodes and five million random edges, making the graph took 0.7 s 
 A search takes linear time if the graph has no loops. The worst case is Bellman-Ford's, nodes times edges, and is met when many nodes all lead to each other and the cheapest paths have far more edges than the most direct ones. One such graph, with 30,000 nodes and 150,000 edges, took 8 s.
 
 ## What's proved, checked and tested
-**Checked on every call.** The search itself isn't proved. `Paths` and `Offsets` check its findings in one more pass over the graph, and would panic rather than return any that failed. It's proved that nothing skips the check, and that for findings which pass it:
+**Proved,** for every graph and any costs:
+- Every call in the table ends without a panic, if it's asked about nodes and edges that exist, and `original_cost` is within its limit.
+- `Graph` and `Paths` fail exactly when they're given a node that doesn't exist, and `graph.walk` accepts exactly the real walks.
 - A node is unbounded exactly when a loop of negative total lies on a walk from a start to it, and `loop_behind` then returns such a loop and walk.
 - No walk from a start gets to a finite node for less than its cost, and `path_to` returns one at that cost.
 - No walk from a start gets to an unreachable node.
-- The cost of every walk that's returned is the sum of its edges' costs.
-- No adjusted cost is negative. Offsets are returned only if the graph has no negative loop, and refused only with a real one.
+- The cost of every walk that's returned is the sum of its edges' costs. No path, `lead_in` or `lead_out` visits a node twice.
+- Offsets are returned only if the graph has no negative loop, and refused only with a real one. No adjusted cost is negative.
+- A node's offset is the lowest cost of a walk to it from any node. It's never positive, and it's 0 if no cost is negative.
+- Applying the offsets leaves the difference between any two walks with the same ends as it was, so the cheapest stays the cheapest. `original_cost` accepts any walk's total, and gives back its real cost.
 
-**Proved outright.**
-- Applying the offsets leaves the difference between any two walks with the same ends as it was, so the cheapest stays the cheapest. `original_cost` gives back a walk's real cost.
-- `Graph` and `Paths` fail exactly when they're given a node that doesn't exist, and `graph.walk` accepts exactly the real walks.
+**Where the proofs stop.** They assume Stet's standard library, and that memory doesn't run out. They don't say how much time or memory a call takes. The search takes the graph's strongly connected components in order, but it's only proved that every node is in one, since the rest affects speed alone.
 
-**Only tested.** That a search ends, never panics and always passes its check, and that no path or loop visits a node twice. The tests compare labels with a textbook Bellman-Ford, on generated graphs and on every graph of three nodes with costs of -1 and 1 and no parallel edges. They also give the check thirteen kinds of false findings.
+**Checked on every call.** `Paths` and `Offsets` check the search's findings in one more pass over the graph. It's proved that this check always passes, and that findings which pass it are right.
+
+**Only tested.**
+- That a graph with no loops takes linear time. For fifteen kinds of such graph, test/linear.stet fails if one of 32,000 nodes takes over 24 times as long as 128 of 250 nodes. That catches quadratic time, but wouldn't catch a small slowdown. The other times under Speed were only measured.
+- That the components are the right ones, and in order.
+- That a `cycle` repeats no node but its first.
+
+The tests also compare labels and offsets with a textbook Bellman-Ford on generated graphs, some of which have costs near the ends of an Int. Labels are compared on graphs of up to 500 nodes, and on every graph of three nodes with costs of -1 and 1 and no parallel edges. The check is given thirteen kinds of false findings.
