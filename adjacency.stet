@@ -10,7 +10,7 @@ pub type Adjacency { first: List<Size>, exits: List<Exit> }
   claim every exit in @exits { exit.to < @first.size - 1 }
 
 // Each node's exits keep the order of their ids.
-pub fn Adjacency.new(node_count: Size, edges: [Edge]) -> Adjacency {
+internal fn Adjacency.new(node_count: Size, edges: [Edge]) -> Adjacency {
   proved require every edge in edges { 0 <= edge.from < node_count and 0 <= edge.to < node_count }
   claim never panics
   claim terminates

@@ -24,7 +24,7 @@ type Explorer {
   found: Components = Components {},
 }
 
-pub fn Components.new(node_count: Size, adjacency: Adjacency) -> Components {
+internal fn Components.new(node_count: Size, adjacency: Adjacency) -> Components {
   proved require adjacency.node_count() == node_count
   claim never panics
   claim terminates

@@ -19,7 +19,7 @@ pub fn Forest.has_root(self, node: Int) -> Bool {
 }
 
 // Adds these roots and all that they lead to, breadth first, and returns the nodes that were new.
-pub fn Forest.spread(edit self, graph: Graph, roots: [Int]) -> List<Size> {
+internal fn Forest.spread(edit self, graph: Graph, roots: [Int]) -> List<Size> {
   spec before = old self
   proved require @is_complete(graph), every node in roots { graph.has_node(node) }
   claim never panics
@@ -87,7 +87,7 @@ fn Forest.fits_at(self, graph: Graph, node: Int) -> Bool {
 }
 
 // Returns the walk to a node from the root of its tree, or none if the node isn't in the forest.
-pub fn Forest.walk_to(self, graph: Graph, node: Int) -> Walk? {
+internal fn Forest.walk_to(self, graph: Graph, node: Int) -> Walk? {
   proved require @fits(graph)
   claim never panics
   claim terminates

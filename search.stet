@@ -35,7 +35,7 @@ type Search {
   staleness: ProofOnly<Staleness>,
 }
 
-pub fn search(graph: Graph, starts: [Int]) -> Findings {
+internal fn search(graph: Graph, starts: [Int]) -> Findings {
   proved require every start in starts { graph.has_node(start) }
   claim never panics
   claim terminates
