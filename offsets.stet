@@ -45,6 +45,7 @@ pub fn Offsets.new(graph: Graph) -> Offsets fails NoOffsets {
 pub fn Offsets.at(self, node: Int) -> i128 {
   require @graph.has_node(node)
   claim never panics
+  claim terminates
   claim is_lowest_cost(@graph, node, result)
   claim -(1 << 120) <= result <= 0
   claim if every edge in @graph.edges { edge.cost >= 0 } { result == 0 }
@@ -64,6 +65,7 @@ pub fn Offsets.at(self, node: Int) -> i128 {
 pub fn Offsets.adjusted_cost(self, id: Int) -> i128 {
   require 0 <= id < @graph.edges.size
   claim never panics
+  claim terminates
   claim result >= 0
   claim result == @exact_cost(id)
 
@@ -77,6 +79,7 @@ pub fn Offsets.original_cost(self, from: Int, to: Int, adjusted_total: i128) -> 
   require @graph.has_node(from), @graph.has_node(to)
   require adjusted_total.checked_add(@at(to) - @at(from)) is not none
   claim never panics
+  claim terminates
   claim every walk: Walk {
     if @graph.has_walk(walk) and walk.start() == from and walk.end() == to {
       (result == walk.cost) == (adjusted_total == @total(walk.edges))
