@@ -19,6 +19,9 @@ type Shape = chain | skips | scattered | fan_out | fan_in
 // The order of the nodes' numbers along the chain.
 type Numbering = rising | falling | shuffled
 
+// An edge from the end of the chain back to its beginning, as a deadline is in a schedule.
+type Deadline = absent | loose
+
 fn jumps(shape: Shape, place: Int, last: Int, edit rng: random.Rng) -> List<(Int, Int)> {
   match shape {
     :chain => []
@@ -32,7 +35,7 @@ fn jumps(shape: Shape, place: Int, last: Int, edit rng: random.Rng) -> List<(Int
 data Sample { node_count: Size, edges: List<Edge>, first: Int, last: Int }
 
 // Every edge pays 1, so each jump looks good at first, and is then beaten by the chain.
-fn Sample.new(shape: Shape, numbering: Numbering, node_count: Size) -> Sample {
+fn Sample.new(shape: Shape, numbering: Numbering, deadline: Deadline, node_count: Size) -> Sample {
   var rng = random.new(1), nodes = List.filled_by(node_count, node => Int(node))
   match numbering {
     :rising => {}
@@ -46,6 +49,10 @@ fn Sample.new(shape: Shape, numbering: Numbering, node_count: Size) -> Sample {
     for (from, to) in jumps(shape, place, last, edit rng) + [(place, place + 1)] {
       edges.push(Edge { from: nodes[from], to: nodes[to], cost: -1 })
     }
+  }
+
+  if deadline is :loose {
+    edges.push(Edge { from: nodes[last], to: nodes[0], cost: 2 * last })
   }
 
   Sample { node_count, edges, first: nodes[0], last: nodes[last] }
@@ -63,12 +70,14 @@ fn Sample.time(self, runs: Size) -> Duration {
   Clock.monotonic() - began
 }
 
-fn is_linear(shape: Shape, numbering: Numbering) -> Bool {
-  small = Sample(shape, numbering, small_node_count)
-  large = Sample(shape, numbering, small_node_count * batch_size)
+fn is_linear(shape: Shape, numbering: Numbering, deadline: Deadline) -> Bool {
+  small = Sample(shape, numbering, deadline, small_node_count)
+  large = Sample(shape, numbering, deadline, small_node_count * batch_size)
   for _ in 0..max_attempts {
     (batch_time, large_time) = (small.time(batch_size), large.time(1))
-    Console.print("{shape}, {numbering}: small graphs {batch_time}, large graph {large_time}")
+    Console.print(
+      "{shape}, {numbering}, {deadline}: small graphs {batch_time}, large graph {large_time}"
+    )
     if large_time <= batch_time * max_ratio { return true }
   }
 
@@ -78,7 +87,9 @@ fn is_linear(shape: Shape, numbering: Numbering) -> Bool {
 fn main() {
   for shape in Shape.all {
     for numbering in Numbering.all {
-      if not is_linear(shape, numbering) { panic("{shape}, {numbering} isn't linear") }
+      if not is_linear(shape, numbering, :absent) { panic("{shape}, {numbering} isn't linear") }
     }
   }
+
+  if not is_linear(:scattered, :rising, :loose) { panic("one deadline made the search quadratic") }
 }
