@@ -1,9 +1,10 @@
-// Fails unless graphs with no loops take linear time to make, to search and to find offsets for.
+// Fails unless graphs with no loops take linear time to make, to search and to find offsets for,
+// both as they are and with one edge added that leads back.
 //
 // It times one large graph against a batch of small ones that have as many nodes in all, so the
 // machine's speed cancels out. Linear time gives a ratio of 1, or a few times that once the large
 // graph outgrows a cache. Quadratic time gives `batch_size`.
-import bellman { Edge, Graph, Offsets, Paths }
+import bellman { Edge, Graph, Label, Offsets, Paths }
 import random
 
 const small_node_count = 250
@@ -14,13 +15,14 @@ const max_ratio = 24
 const max_attempts = 3
 
 // Each shape is a chain through all of the nodes, and some edges that jump ahead along it.
-type Shape = chain | skips | scattered | fan_out | fan_in
+type Shape = chain | skips | scattered | fan_out | fan_in | hub
 
 // The order of the nodes' numbers along the chain.
 type Numbering = rising | falling | shuffled
 
-// An edge from the end of the chain back to its beginning, as a deadline is in a schedule.
-type Deadline = absent | loose
+// An edge back to the beginning of the chain, as a deadline is in a schedule. It leaves from the
+// end of the chain, except for a `midway` one. Only a `missed` one makes a negative loop.
+type Deadline = absent | loose | exact | missed | midway
 
 fn jumps(shape: Shape, place: Int, last: Int, edit rng: random.Rng) -> List<(Int, Int)> {
   match shape {
@@ -29,10 +31,22 @@ fn jumps(shape: Shape, place: Int, last: Int, edit rng: random.Rng) -> List<(Int
     :scattered => List.filled_by(4, _ => (place, rng.between(place + 1, last)))
     :fan_out => [(0, last - place)]
     :fan_in => [(place, last)]
+    :hub => if place < last / 2 { [(place, last / 2)] } else { [(last / 2, place + 1)] }
   }
 }
 
-data Sample { node_count: Size, edges: List<Edge>, first: Int, last: Int }
+// Returns the place that a deadline's edge leaves from, and its cost.
+fn Deadline.edge(self, last: Int) -> (Int, Int)? {
+  match self {
+    :absent => none
+    :loose => (last, 2 * last)
+    :exact => (last, last)
+    :missed => (last, last - 1)
+    :midway => (last / 2, last)
+  }
+}
+
+data Sample { node_count: Size, edges: List<Edge>, first: Int, last: Int, is_late: Bool }
 
 // Every edge pays 1, so each jump looks good at first, and is then beaten by the chain.
 fn Sample.new(shape: Shape, numbering: Numbering, deadline: Deadline, node_count: Size) -> Sample {
@@ -51,20 +65,21 @@ fn Sample.new(shape: Shape, numbering: Numbering, deadline: Deadline, node_count
     }
   }
 
-  if deadline is :loose {
-    edges.push(Edge { from: nodes[last], to: nodes[0], cost: 2 * last })
+  if deadline.edge(last) is some((from, cost)) {
+    edges.push(Edge { from: nodes[from], to: nodes[0], cost })
   }
 
-  Sample { node_count, edges, first: nodes[0], last: nodes[last] }
+  Sample { node_count, edges, first: nodes[0], last: nodes[last], is_late: deadline is :missed }
 }
 
 fn Sample.time(self, runs: Size) -> Duration {
   began = Clock.monotonic()
-  lowest = 1 - @node_count
+  expected: Label = if @is_late { :unbounded } else { :finite(1 - @node_count) }
   for _ in 0..runs {
     graph = Graph(@node_count, copy @edges)
-    if Paths(graph, [@first]).label(@last) != :finite(lowest) { panic("wrong label") }
-    if Offsets(graph).at(@last) != lowest { panic("wrong offset") }
+    if Paths(graph, [@first]).label(@last) != expected { panic("wrong label") }
+    offset = Label.finite(Offsets(graph).at(@last)) catch _ { Label.unbounded }
+    if offset != expected { panic("wrong offset") }
   }
 
   Clock.monotonic() - began
@@ -87,9 +102,11 @@ fn is_linear(shape: Shape, numbering: Numbering, deadline: Deadline) -> Bool {
 fn main() {
   for shape in Shape.all {
     for numbering in Numbering.all {
-      if not is_linear(shape, numbering, :absent) { panic("{shape}, {numbering} isn't linear") }
+      for deadline in Deadline.all {
+        if not is_linear(shape, numbering, deadline) {
+          panic("{shape}, {numbering}, {deadline} isn't linear")
+        }
+      }
     }
   }
-
-  if not is_linear(:scattered, :rising, :loose) { panic("one deadline made the search quadratic") }
 }
