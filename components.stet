@@ -4,7 +4,12 @@ import ./adjacency { Adjacency }
 
 // Two nodes share a component if each leads to the other. Components are numbered so that no edge
 // leads to a higher number. Component c is nodes[first[c]..first[c + 1]].
-pub type Components { nodes: List<Size> = [], first: List<Size> = [0] }
+pub type Components {
+  nodes: List<Size> = [],
+  first: List<Size> = [0],
+  // Each node's place in the order that the depth-first search left them.
+  postorder: List<Int>,
+}
   claim @first.size > 0 and @first[0] == 0 and @first[@first.size - 1] == @nodes.size
   claim every i in 0..@first.size - 1 { @first[i] <= @first[i + 1] <= @nodes.size }
 
@@ -21,7 +26,7 @@ type Explorer {
   // The places in `open` where a component may begin. A loop merges the runs that it passes
   // through.
   boundaries: List<Size> = [],
-  found: Components = Components {},
+  found: Components,
 }
 
 internal fn Components.new(node_count: Size, adjacency: Adjacency) -> Components {
@@ -30,7 +35,11 @@ internal fn Components.new(node_count: Size, adjacency: Adjacency) -> Components
   claim terminates
   claim result.cover(node_count)
 
-  var explorer = Explorer { marks: List.filled(node_count, Mark.unseen) }
+  var explorer = Explorer {
+    marks: List.filled(node_count, Mark.unseen),
+    found: Components { postorder: List.filled(node_count, 0) },
+  }
+
   for node in 0..node_count { explorer.explore(adjacency, node) }
   explorer.found
 }
@@ -39,6 +48,19 @@ pub fn Components.count(self) -> Size { @first.size - 1 }
 
 pub fn Components.members(self, component: Size) -> [Size] {
   @nodes[@first[component]..@first[component + 1]]
+}
+
+// Puts nodes in an order in which every edge leads forward, except for some that close a loop.
+pub fn Components.in_forward_order(self, nodes: [Size]) -> List<Size> {
+  require every node in nodes { node < @postorder.size }
+  claim never panics
+  claim terminates
+  claim every node in result { node < @postorder.size }
+
+  var ordered = copy nodes
+  ordered.sort_by_int(node => @postorder[node])
+  ordered.reverse()
+  ordered
 }
 
 fn Explorer.explore(edit self, adjacency: Adjacency, start: Size) {
@@ -62,6 +84,9 @@ fn Explorer.explore(edit self, adjacency: Adjacency, start: Size) {
       @arrive(exit.to)
     } else {
       _ = @path.pop()
+
+      // A node has been left if it has been entered, and is no longer on the path.
+      @found.postorder[node] = @found.nodes.size + @open.size - @path.size
       @leave(node)
     }
   }
@@ -114,9 +139,11 @@ fn Explorer.leave(edit self, node: Size) {
 
 // Whether the components hold every node of a graph, and nothing else.
 pub spec fn Components.cover(self, node_count: Int) -> Bool {
-  (every node in @nodes { node < node_count }) and every node in 0..node_count {
-    any member in @nodes { member == node }
-  }
+  @postorder.size == node_count
+    and (every node in @nodes { node < node_count })
+    and every node in 0..node_count {
+      any member in @nodes { member == node }
+    }
 }
 
 // Whether a node is in a component with a lower number than this.
@@ -132,7 +159,8 @@ spec fn Explorer.is_valid(self, path: [Frame]) -> Bool {
 }
 
 spec fn Explorer.marks_are_true(self) -> Bool {
-  (every place, node in @open { @place(node) == place })
+  @found.postorder.size == @marks.size
+    and (every place, node in @open { @place(node) == place })
     and (every node in @found.nodes { node < @marks.size })
     and every node, mark in @marks {
       match mark {

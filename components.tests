@@ -22,3 +22,19 @@ test "nodes share a component if each leads to the other, and no edge leads high
     }
   }
 }
+
+test "in forward order, only an edge that closes a loop leads back" (edges: SmallEdges) {
+  graph = small_graph(edges)
+  nodes = List<Size>.filled_by(graph.node_count, node => node)
+  order = graph.components.in_forward_order(nodes)
+  expect order.sorted() == nodes
+
+  // An edge that leads back has a path from its end to its beginning, of edges that lead forward.
+  places = nodes.map(node => order.find(node) else panic("every node is in the order"))
+  forward = small_graph(edges.filter(((from, to, _)) => places[from] < places[to]))
+  for edge in graph.edges {
+    if places[edge.to] < places[edge.from] {
+      expect plain_labels(forward, [edge.to])[edge.from] != :unreachable
+    }
+  }
+}

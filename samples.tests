@@ -71,6 +71,27 @@ pub fn sprawling_graph(seed: u64) -> Graph {
   Graph(node_count, edges)
 }
 
+// A chain of tasks with edges that jump ahead, and a few deadlines that lead back. About one
+// deadline in four is missed. The queue alone is slow to settle these, so most of them get swept.
+pub fn schedule_graph(seed: u64) -> Graph {
+  var rng = random.new(seed), edges = List<Edge>()
+  last = rng.between(100, 200)
+  var nodes = List.filled_by(last + 1, node => Int(node))
+  rng.shuffle(edit nodes[1..])
+  for place in 0..last {
+    for to in List.filled_by(4, _ => rng.between(place + 1, last)) + [place + 1] {
+      edges.push(Edge { from: nodes[place], to: nodes[to], cost: -1 })
+    }
+  }
+
+  for _ in 0..rng.between(1, 3) {
+    (from, to) = (last - rng.below(20), rng.below(20))
+    edges.push(Edge { from: nodes[from], to: nodes[to], cost: from - to + rng.between(-1, 2) })
+  }
+
+  Graph(last + 1, edges)
+}
+
 // Most edges lead a few nodes forward and some lead back, so paths are long and loops are local.
 // Hidden heights make about half of the costs negative, but only a rebate can make a loop so.
 pub fn winding_graph(seed: u64) -> Graph {

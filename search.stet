@@ -6,7 +6,9 @@
 // to is then unbounded and leaves the search, which goes on with the other nodes.
 //
 // Strongly connected components are settled one at a time, each after all those that lead to it.
-// Otherwise a graph with no loops at all could take quadratic time.
+// Otherwise a graph with no loops at all could take quadratic time. But one edge that leads back
+// can make such a graph a single component. So if the queue is slow to settle a component, the
+// search sweeps through it now and then, in an order that follows its edges.
 //
 // No path in the trees repeats a node, so costs stay far inside an i128 even if there are loops.
 part proofs/search
@@ -20,6 +22,10 @@ import ./preorder { Preorder, depth_is_bounded }
 // With these for costs, one comparison decides whether an edge improves on a node of any kind.
 const unreached = i128.max_value()
 const bottomless = i128.min_value()
+
+// A sweep is due once the queue has done this many times the work of scanning a whole component.
+// Most components are settled before that, and sweeps that don't help add little to the others.
+const rounds_per_sweep = 4
 
 type Search {
   costs: List<i128>,
@@ -104,12 +110,38 @@ fn Search.settle(edit self, graph: Graph, members: [Size]) {
     if @tree.has(node) { @enqueue(node) }
   }
 
+  work_per_sweep = rounds_per_sweep * members.sum(node => i128(work_to_scan(graph, node)))
+  var work: i128 = 0
   while @queue.pop_front() is some(node) {
     invariant @is_on_track(graph, none)
     decreases @work_left()
 
     @is_waiting[node] = false
-    if @tree.has(node) { @scan(graph, node) }
+    if not @tree.has(node) { continue }
+    @scan(graph, node)
+    work += work_to_scan(graph, node)
+    if work >= work_per_sweep {
+      @sweep(graph, graph.components.in_forward_order(members))
+      work = 0
+    }
+  }
+}
+
+// Edges count as well as nodes, since one node may have most of them.
+fn work_to_scan(graph: Graph, node: Size) -> Int { 1 + graph.exits_of(node).size }
+
+// Scans the waiting nodes out of turn, so that a saving travels the whole length of any path that
+// follows this order. They keep their places in the queue.
+fn Search.sweep(edit self, graph: Graph, nodes: [Size]) {
+  proved require @is_on_track(graph, none)
+  proved require every node in nodes { graph.has_node(node) }
+  claim never panics
+  claim terminates
+  claim @is_on_track(graph, none)
+  claim @has_advanced(old self), @work_left() <= (old self).work_left()
+
+  for node in nodes {
+    if @is_waiting[node] and @tree.has(node) { @scan(graph, node) }
   }
 }
 

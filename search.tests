@@ -1,8 +1,8 @@
 import ./findings { Label }
 import ./model { plain_labels }
 import ./samples {
-  ExtremeEdges, SmallEdges, SmallNode, extreme_graph, graph_of, small_graph, sprawling_graph,
-  steep_graph, winding_graph,
+  ExtremeEdges, SmallEdges, SmallNode, extreme_graph, graph_of, schedule_graph, small_graph,
+  sprawling_graph, steep_graph, winding_graph,
 }
 
 fn labels(graph: Graph, starts: [Int]) -> List<Label> {
@@ -68,6 +68,12 @@ test "sprawling graphs get the textbook's labels" (seed: u64) {
   set_time_limit(120s)
   graph = sprawling_graph(seed)
   expect labels(graph, [0, 1, 2]) == plain_labels(graph, [0, 1, 2])
+}
+
+test "schedules with deadlines get the textbook's labels" (seed: u64) {
+  set_time_limit(120s)
+  graph = schedule_graph(seed)
+  expect labels(graph, [0]) == plain_labels(graph, [0])
 }
 
 test "every graph of three nodes, with costs of -1 and 1, gets the textbook's labels" {
