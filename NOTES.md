@@ -1,7 +1,8 @@
 # Notes
 
 ## Open questions
-- **Which loops rule out offsets?** SPEC.md offers offsets "when no such loop exists", just after speaking of loops that a start can reach. But no offsets can make every cost nonnegative while a negative loop lies anywhere in the graph, reachable or not. So offsets take no starts, and any negative loop rules them out. The refusal holds that loop.
+- **Which loops rule out offsets?** SPEC.md offers offsets "when no such loop exists", just after speaking of loops that a start can reach. But no offsets can make every cost nonnegative while a negative loop lies anywhere in the graph, reachable or not. So offsets take no starts, and any negative loop rules them out. The refusal holds that loop. The alternative is offsets for just the part that the starts reach, which would leave other edges negative.
+- **Is Bellman-Ford's worst case acceptable?** SPEC.md names the algorithm, and sets no size or time. A graph of 32,000 nodes can take 13 s, and twice the nodes take four times as long, even if no cost is negative and just one edge leads back. slow/worst_case.stet shows it. The alternatives are a limit on work that the caller sets, which would be an exception to rule 7, or a different algorithm.
 
 ## Rules that must always hold
 1. A node is called unbounded only when a loop of negative total lies on a walk from a start to it, and I can have that loop.

@@ -43,7 +43,7 @@ Nodes are numbered from 0, and an edge's id is its position in your list. Parall
 | Call | What it does |
 |-|-|
 | `Graph(node_count, edges)` | Makes a graph, which you can search many times. Fails with `NoSuchNode` if an edge names a node that it doesn't have. |
-| `graph.walk(start, ids)` | Follows your own list of edges, and returns that `Walk`, or none if they don't join up. |
+| `graph.walk(start, ids)` | Follows your own list of edges, and returns that `Walk`, or none if they don't join up or don't exist. |
 | `Paths(graph, starts)` | Searches from all of the starts at once. Fails with `NoSuchNode` for a bad start. |
 | `paths.label(node)` | Returns `:unreachable`, `:finite(cost)` or `:unbounded`. |
 | `paths.path_to(node)` | Returns a cheapest `Walk` from a start, or none if the node isn't finite. |
@@ -56,9 +56,11 @@ Nodes are numbered from 0, and an edge's id is its position in your list. Parall
 Asking a `Paths` or an `Offsets` about a node or an edge that doesn't exist panics, as a bad index does. `graph.has_node(node)` tests a node first.
 
 ## Speed
-With a million nodes and five million random edges, making the graph took 0.7 s and a search 1.4 s, in about 450 MB. A grid of a million nodes took 0.25 s to search. test/large.stet times these shapes and others. Finding offsets is one search, and reading a path or a loop takes time in proportion to its length.
+With a million nodes and five million random edges, making the graph took 0.7 s and a search 1.6 s. A grid of a million nodes took 0.3 s to search. test/large.stet times these shapes and others, and at that size it needed 550 MB. Finding offsets is one search, and reading a path or a loop takes time in proportion to its length.
 
-A search takes linear time if the graph has no loops. The worst case is Bellman-Ford's, nodes times edges, and is met when many nodes all lead to each other and the cheapest paths have far more edges than the most direct ones. One such graph, with 30,000 nodes and 150,000 edges, took 8 s.
+A search takes linear time if the graph has no loops. It's slower if even one edge leads back, as a deadline does in a schedule, and by how much depends on the order of the nodes and edges. Two random schedules of a million nodes, with one deadline each, took 5 s and 57 s.
+
+The worst case is Bellman-Ford's, nodes times edges. It's met when many nodes all lead to each other, and the cheapest paths have far more edges than the most direct ones. That can happen with no negative cost, and with just one edge that leads back. slow/worst_case.stet builds two such graphs, and with 32,000 nodes and 192,000 edges each took 13 s. A call can't be given a limit on its work, so mind this if strangers supply the graph.
 
 ## What's proved, checked and tested
 **Proved,** for every graph and any costs:
@@ -72,13 +74,14 @@ A search takes linear time if the graph has no loops. The worst case is Bellman-
 - A node's offset is the lowest cost of a walk to it from any node. It's never positive, and it's 0 if no cost is negative.
 - Applying the offsets leaves the difference between any two walks with the same ends as it was, so the cheapest stays the cheapest. `original_cost` accepts any walk's total, and gives back its real cost.
 
-**Where the proofs stop.** They assume Stet's standard library, and that memory doesn't run out. They don't say how much time or memory a call takes. The search takes the graph's strongly connected components in order, but it's only proved that every node is in one, since the rest affects speed alone.
+**Where the proofs stop.** They assume Stet's standard library, and that memory doesn't run out. They don't say how much time or memory a call takes. The search takes the graph's strongly connected components in order, and sweeps through a slow one in an order that follows its edges. It's only proved that every node is in a component, since the orders don't affect whether an answer is right.
 
 **Checked on every call.** `Paths` and `Offsets` check the search's findings in one more pass over the graph. It's proved that this check always passes, and that findings which pass it are right.
 
 **Only tested.**
-- That a graph with no loops takes linear time. For fifteen kinds of such graph, test/linear.stet fails if one of 32,000 nodes takes over 24 times as long as 128 of 250 nodes. That catches quadratic time, but wouldn't catch a small slowdown. The other times under Speed were only measured.
-- That the components are the right ones, and in order.
+- That a graph with no loops takes linear time. For eighteen kinds of such graph, both as they are and with four kinds of deadline, test/linear.stet fails if one of 32,000 nodes takes over 24 times as long as 128 of 250 nodes. That catches quadratic time, but wouldn't catch a small slowdown, and other graphs with a deadline can be quadratic. The other times under Speed were only measured.
+- That the components are the right ones, and that they and a sweep's nodes are in order.
 - That a `cycle` repeats no node but its first.
+- That `NoSuchNode` names the node that's missing.
 
 The tests also compare labels and offsets with a textbook Bellman-Ford on generated graphs, some of which have costs near the ends of an Int. Labels are compared on graphs of up to 500 nodes, and on every graph of three nodes with costs of -1 and 1 and no parallel edges. The check is given thirteen kinds of false findings.

@@ -8,7 +8,8 @@
 // Strongly connected components are settled one at a time, each after all those that lead to it.
 // Otherwise a graph with no loops at all could take quadratic time. But one edge that leads back
 // can make such a graph a single component. So if the queue is slow to settle a component, the
-// search sweeps through it now and then, in an order that follows its edges.
+// search sweeps through it now and then, in an order that follows its edges. That usually helps,
+// but the worst case is still nodes times edges.
 //
 // No path in the trees repeats a node, so costs stay far inside an i128 even if there are loops.
 part proofs/search

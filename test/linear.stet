@@ -1,5 +1,5 @@
-// Fails unless graphs with no loops take linear time to make, to search and to find offsets for,
-// both as they are and with one edge added that leads back.
+// Fails unless these graphs with no loops take linear time to make, to search and to find offsets
+// for, both as they are and with one edge added that leads back.
 //
 // It times one large graph against a batch of small ones that have as many nodes in all, so the
 // machine's speed cancels out. Linear time gives a ratio of 1, or a few times that once the large
