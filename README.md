@@ -65,7 +65,8 @@ The worst case is Bellman-Ford's, nodes times edges. It's met when many nodes al
 ## What's proved, checked and tested
 **Proved,** for every graph and any costs:
 - Every call in the table ends without a panic, if it's asked about nodes and edges that exist, and `original_cost` is within its limit.
-- `Graph` and `Paths` fail exactly when they're given a node that doesn't exist, and `graph.walk` accepts exactly the real walks.
+- `Graph` and `Paths` fail exactly when they're given a node that doesn't exist. `NoSuchNode` then names such a node, and the graph's size.
+- `graph.walk` accepts exactly the real walks.
 - A node is unbounded exactly when a loop of negative total lies on a walk from a start to it, and `loop_behind` then returns such a loop and walk.
 - No walk from a start gets to a finite node for less than its cost, and `path_to` returns one at that cost.
 - No walk from a start gets to an unreachable node.
@@ -82,6 +83,5 @@ The worst case is Bellman-Ford's, nodes times edges. It's met when many nodes al
 - That a graph with no loops takes linear time. For eighteen kinds of such graph, both as they are and with four kinds of deadline, test/linear.stet fails if one of 32,000 nodes takes over 24 times as long as 128 of 250 nodes. That catches quadratic time, but wouldn't catch a small slowdown, and other graphs with a deadline can be quadratic. The other times under Speed were only measured.
 - That the components are the right ones, and that they and a sweep's nodes are in order.
 - That a `cycle` repeats no node but its first.
-- That `NoSuchNode` names the node that's missing.
 
 The tests also compare labels and offsets with a textbook Bellman-Ford on generated graphs, some of which have costs near the ends of an Int. Labels are compared on graphs of up to 500 nodes, and on every graph of three nodes with costs of -1 and 1 and no parallel edges. The check is given thirteen kinds of false findings.

@@ -45,6 +45,11 @@ pub fn Graph.new(node_count: Size, take edges: List<Edge>) -> Graph fails NoSuch
     result.node_count == node_count and result.edges.value == old edges
   }
 
+  claim if fails refusal {
+    refusal.is_true_of(node_count)
+      and any edge in old edges { refusal.node == edge.from or refusal.node == edge.to }
+  }
+
   for edge in edges {
     if not (0 <= edge.from < node_count) { fail NoSuchNode { node: edge.from, node_count } }
     if not (0 <= edge.to < node_count) { fail NoSuchNode { node: edge.to, node_count } }
@@ -91,6 +96,11 @@ pub fn Graph.walk(self, start: Int, edges: [Size]) -> Walk? {
 }
 
 // The package's claims are written in terms of these definitions.
+
+// Whether this gives the size of a graph, and names a node that's outside it.
+pub spec fn NoSuchNode.is_true_of(self, node_count: Size) -> Bool {
+  @node_count == node_count and not (0 <= @node < node_count)
+}
 
 // Whether a walk follows this graph's edges, and costs what they add up to.
 pub spec fn Graph.has_walk(self, walk: Walk) -> Bool {

@@ -16,6 +16,10 @@ pub fn Paths.new(graph: Graph, starts: [Int]) -> Paths fails NoSuchNode {
   claim never panics
   claim terminates
   claim succeeds == every start in starts { graph.has_node(start) }
+  claim if fails refusal {
+    refusal.is_true_of(graph.node_count) and starts.has(refusal.node)
+  }
+
   claim if succeeds { identical(result.graph, graph) }
   claim if succeeds {
     every node: Int { result.starts.has(node) == starts.has(node) }

@@ -3,6 +3,7 @@ import ./samples { graph_of, winding_graph }
 test "a start has to be a node of the graph" {
   node = each(-1, 2)
   expect Paths(graph_of(2, []), [0, node]) fails NoSuchNode { node, node_count: 2 }
+  expect Paths(graph_of(0, []), [node]) fails NoSuchNode { node, node_count: 0 }
 }
 
 test "a path names the cheapest of several parallel edges" {
