@@ -70,7 +70,7 @@ The worst case is Bellman-Ford's, nodes times edges. It's met when many nodes al
 - A node is unbounded exactly when a loop of negative total lies on a walk from a start to it, and `loop_behind` then returns such a loop and walk.
 - No walk from a start gets to a finite node for less than its cost, and `path_to` returns one at that cost.
 - No walk from a start gets to an unreachable node.
-- The cost of every walk that's returned is the sum of its edges' costs. No path, `lead_in` or `lead_out` visits a node twice.
+- The cost of every walk that's returned is the sum of its edges' costs. No path, `lead_in` or `lead_out` visits a node twice, and a `cycle` repeats no node but its first.
 - Offsets are returned only if the graph has no negative loop, and refused only with a real one. No adjusted cost is negative.
 - A node's offset is the lowest cost of a walk to it from any node. It's never positive, and it's 0 if no cost is negative.
 - Applying the offsets leaves the difference between any two walks with the same ends as it was, so the cheapest stays the cheapest. `original_cost` accepts any walk's total, and gives back its real cost.
@@ -82,6 +82,5 @@ The worst case is Bellman-Ford's, nodes times edges. It's met when many nodes al
 **Only tested.**
 - That a graph with no loops takes linear time. For eighteen kinds of such graph, both as they are and with four kinds of deadline, test/linear.stet fails if one of 32,000 nodes takes over 24 times as long as 128 of 250 nodes. That catches quadratic time, but wouldn't catch a small slowdown, and other graphs with a deadline can be quadratic. The other times under Speed were only measured.
 - That the components are the right ones, and that they and a sweep's nodes are in order.
-- That a `cycle` repeats no node but its first.
 
 The tests also compare labels and offsets with a textbook Bellman-Ford on generated graphs, some of which have costs near the ends of an Int. Labels are compared on graphs of up to 500 nodes, and on every graph of three nodes with costs of -1 and 1 and no parallel edges. The check is given thirteen kinds of false findings.

@@ -72,6 +72,14 @@ pub spec fn Findings.will_pass(self, graph: Graph, starts: [Int]) -> Bool {
   }
 }
 
+// Whether each loop that's blamed repeats no node but its first. No label depends on this, so the
+// check leaves it out.
+pub spec fn Findings.have_simple_loops(self, graph: Graph) -> Bool {
+  every node in 0..graph.node_count {
+    if @fallout.has_root(node) and @loops.get(node) is some(cycle) { cycle.leaves_no_node_twice() }
+  }
+}
+
 // Sound findings leave out no walk, wherever it starts, and none beats the label at its end.
 pub proof fn no_walk_does_better(findings: Findings, graph: Graph, starts: Set<Int>, walk: Walk) {
   require findings.are_sound(graph, starts), graph.has_walk(walk)

@@ -111,6 +111,13 @@ pub spec fn Graph.has_walk(self, walk: Walk) -> Bool {
 
 pub spec fn Walk.repeats_no_node(self) -> Bool { @nodes.all_distinct(node => node) }
 
+// A loop that passes this repeats no node but its first.
+pub spec fn Walk.leaves_no_node_twice(self) -> Bool {
+  every j in 0..@edges.size {
+    every i in 0..j { @nodes[i] != @nodes[j] }
+  }
+}
+
 pub spec fn Graph.has_negative_loop(self, walk: Walk) -> Bool {
   @has_walk(walk) and walk.start() == walk.end() and walk.cost < 0
 }

@@ -24,7 +24,9 @@ pub fn Offsets.new(graph: Graph) -> Offsets fails NoOffsets {
   claim never panics
   claim terminates
   claim if succeeds { identical(result.graph, graph) }
-  claim if fails refusal { graph.has_negative_loop(refusal.cycle) }
+  claim if fails refusal {
+    graph.has_negative_loop(refusal.cycle) and refusal.cycle.leaves_no_node_twice()
+  }
 
   paths = Paths(graph, List.filled_by(graph.node_count, node => node)) catch _ { never }
   var values = List<i128>()

@@ -5,6 +5,7 @@ import ./search { search }
 
 pub type Paths { pub readonly graph: Graph, pub readonly starts: Set<Int>, findings: Findings }
   claim @findings.are_sound(@graph, @starts)
+  claim @findings.have_simple_loops(@graph)
 
 // Why a node is unbounded. `lead_in` goes from a start to the loop, `cycle` goes once around it at
 // a negative cost, and `lead_out` goes on to the node. Each extra lap makes that trip cheaper.
@@ -29,8 +30,8 @@ pub fn Paths.new(graph: Graph, starts: [Int]) -> Paths fails NoSuchNode {
     fail NoSuchNode { node, node_count: graph.node_count }
   }
 
-  // The search is proved to pass this check. The claims about answers rest on the check alone, so
-  // they hold however the search is changed.
+  // The search is proved to pass this check. The claims about labels and costs rest on the check
+  // alone, so they hold however the search is changed.
   findings = search(graph, starts)
   start_set = Set.of(starts)
   if not findings.are_sound(graph, start_set) { panic("the search's findings failed their check") }
@@ -91,7 +92,9 @@ pub fn Paths.loop_behind(self, node: Int) -> NegativeLoop? {
   claim (result is not none) == (@label(node) is :unbounded)
   claim if result is some(found) { @is_to_blame(found, node) }
   claim if result is some(found) {
-    found.lead_in.repeats_no_node() and found.lead_out.repeats_no_node()
+    found.lead_in.repeats_no_node()
+      and found.cycle.leaves_no_node_twice()
+      and found.lead_out.repeats_no_node()
   }
 
   if @label(node) is not :unbounded { return none }

@@ -46,7 +46,7 @@ internal fn search(graph: Graph, starts: [Int]) -> Findings {
   proved require every start in starts { graph.has_node(start) }
   claim never panics
   claim terminates
-  claim result.will_pass(graph, starts)
+  claim result.will_pass(graph, starts), result.have_simple_loops(graph)
 
   var state = Search(graph.node_count, proof_only(starts))
   for done, start in starts {
@@ -216,13 +216,14 @@ fn Search.trace_loop(
   proved require exit.leaves(graph.edges, node), @costs[node] + exit.cost < @costs[exit.to]
   claim never panics
   claim terminates
-  claim graph.has_negative_loop(result), result.start() == exit.to
+  claim graph.has_negative_loop(result), result.start() == exit.to, result.leaves_no_node_twice()
 
   var ids: List<Size> = [exit.id], at = node
   while at != exit.to {
     invariant @has_lost(uncut, at), ids.size > 0, ids[0] == exit.id
     invariant graph.can_follow(at, ids.reversed())
     invariant graph.total(ids) == @costs[node] + exit.cost - @costs[at]
+    invariant graph.edges[ids[ids.size - 1]].from == at, keeps_climbing(graph, uncut, ids)
     decreases uncut.level(at)
 
     id = @vias[at] else panic("a node that has an ancestor isn't a root")
@@ -238,6 +239,7 @@ fn Search.trace_loop(
 fn Search.remove_fallout(edit self, graph: Graph, take cycle: Walk) {
   proved require @is_valid_except(graph, cycle.start()), graph.has_negative_loop(cycle)
   proved require @is_grounded(graph), @misses_no_saving(graph, none), @is_priced(cycle.start())
+  proved require cycle.leaves_no_node_twice()
   claim never panics
   claim terminates
   claim @is_on_track(graph, none)

@@ -87,6 +87,15 @@ spec fn Search.can_climb_to(self, graph: Graph, uncut: Preorder, top: Int) -> Bo
     }
 }
 
+// Whether each of these edges leaves a shallower node than all of the edges before it do.
+spec fn keeps_climbing(graph: Graph, tree: Preorder, ids: [Size]) -> Bool {
+  (every id in ids { id < graph.edges.size }) and every j, id in ids {
+    every i in 0..j {
+      tree.level(graph.edges[id].from) < tree.level(graph.edges[ids[i]].from)
+    }
+  }
+}
+
 // Whether every forest that holds the starts, and that no edge leaves, holds this node too.
 spec fn is_reachable(graph: Graph, starts: [Int], node: Int) -> Bool {
   opaque
@@ -145,6 +154,7 @@ spec fn Search.is_grounded(self, graph: Graph) -> Bool {
           and @loops.get(node) is some(cycle)
           and graph.has_negative_loop(cycle)
           and cycle.start() == node
+          and cycle.leaves_no_node_twice()
       }
     }
 }
@@ -204,7 +214,7 @@ proof fn finished_search_passes(state: Search, graph: Graph, findings: Findings)
 
   require state.loops.is_empty() or every start in starts { findings.approaches.has(start) }
 
-  claim findings.will_pass(graph, starts)
+  claim findings.will_pass(graph, starts), findings.have_simple_loops(graph)
 
   prove every node in 0..graph.node_count {
     if state.is_priced(node) { state.tree.holds(node) }
