@@ -1,22 +1,32 @@
 # Notes
 
 ## Open questions
-- **Which loops rule out offsets?** SPEC.md offers offsets "when no such loop exists", just after speaking of loops that a start can reach. But no offsets can make every cost nonnegative while a negative loop lies anywhere in the graph, reachable or not. So offsets take no starts, and any negative loop rules them out. The refusal holds that loop. The alternative is offsets for just the part that the starts reach, which would leave other edges negative.
-- **Is Bellman-Ford's worst case acceptable?** SPEC.md names the algorithm, and sets no size or time. A graph of 32,000 nodes can take 13 s, and twice the nodes take four times as long, even if no cost is negative and just one edge leads back. slow/worst_case.stet shows it. The alternatives are a limit on work that the caller sets, which would be an exception to rule 7, or a different algorithm.
+None.
 
 ## Rules that must always hold
 1. A node is called unbounded only when a loop of negative total lies on a walk from a start to it, and I can have that loop.
 2. When a node is called finite, no walk from a start gets there for less, and I can have a path at that cost.
 3. A node is called unreachable only when no walk from a start gets there.
-4. Every cost that I'm given is the exact sum along its path, however large the edges' costs are.
+4. Every cost that I'm given is the exact sum along its path or walk, however large the edges' costs are.
 5. Offsets leave no edge with a negative cost, and I'm only refused them when the graph has a negative loop.
 6. Applying the offsets never changes which path between two nodes is cheapest.
 7. Every search ends and gives me an answer, whatever the graph and its costs.
+8. A walk that I'm given under a limit never has more edges than that limit, and no walk from a start within that limit gets there for less.
+9. The two searches never contradict each other. They call the same nodes unreachable, and a finite node never costs less under a limit, and costs the same once the limit is at least the number of nodes less one.
 
 ## Other rules
-- Beginning at a start costs 0, but a start's label is lower if a walk from another start gets there for less, and is unbounded if a negative loop leads to it.
+- Beginning at a start costs 0, but a start's label is lower if a walk from another start gets there for less, and, with no limit on edges, is unbounded if a negative loop leads to it.
 - A start may be listed twice. With no starts, every node is unreachable.
 - A loop whose total is 0 isn't negative, and spoils nothing.
 - Where paths tie, or several loops lead to a node, any one may be returned, but the same input always gets the same one. A node on one negative loop may be blamed on another that leads to it.
 - `lead_in` and `lead_out` needn't be cheap, and may share nodes with the loop.
 - A node's offset is the lowest cost of a walk to it from any node, so it's never positive, and all offsets are 0 if no cost is negative.
+- Any negative loop rules out offsets, whether or not a start reaches it.
+- Bellman-Ford's worst case, nodes times edges, is acceptable for the search with no limit, so long as README.md documents it.
+- A limit on edges is from 0 to 1,000,000. Any other is refused with an error that holds it, but a bad start is refused first.
+- Under a limit, a walk may repeat nodes and edges, and each use of an edge counts toward the limit and the cost.
+- Under a limit, a node is within it, too far or unreachable, and never unbounded. Too far gives the fewest edges that a walk from a start needs.
+- Only a node within the limit has a walk. Of the cheapest, it has the fewest edges. Any tie after that may go either way, but the same input always gets the same walk.
+- One search gives the same label and walk for each smaller limit as a fresh search would. Asking with a limit below 0 or above the search's own is treated like asking about a node that doesn't exist.
+- A node's trade-off has an edge count and a cost for the first limit that reaches it, and for each later one, up to the search's own, at which its cost falls. It's empty if the node is too far or unreachable.
+- Beyond a few passes over the graph, a search with a limit takes at worst the limit times the edges. Its time and memory follow how often costs fall, so a generous limit costs nothing by itself.
