@@ -1,4 +1,4 @@
-// Bellman-Ford as a textbook has it. It's slow, and shares no code with the package's search.
+// Bellman-Ford as a textbook has it. It's slow, and shares no code with the package's searches.
 import ./findings { Label }
 import ./graph { Graph }
 
@@ -33,4 +33,34 @@ fn is_improved(label: Label, offer: i128) -> Bool {
     :finite(cost) => offer < cost
     :unbounded => false
   }
+}
+
+// Row k has the lowest cost of a walk of exactly k edges to each node, for each k up to the limit.
+pub fn plain_costs(graph: Graph, starts: [Int], limit: Size) -> List<List<i128?>> {
+  var rows: List<List<i128?>> = [
+    List.filled_by(graph.node_count, node => if starts.has(node) { i128(0) } else { none }),
+  ]
+
+  for edge_count in 0..limit {
+    var row = List<i128?>.filled(graph.node_count, none)
+    for edge in graph.edges {
+      cost = rows[edge_count][edge.from] else continue
+      row[edge.to] = min(cost + edge.cost, row[edge.to] else i128.max_value())
+    }
+
+    rows.push(row)
+  }
+
+  rows
+}
+
+// The lowest cost in a node's column within a limit, and the fewest edges that get it.
+pub fn plain_best(rows: [List<i128?>], node: Size, limit: Size) -> (Size, i128)? {
+  var best: (Size, i128)? = none
+  for edge_count in 0..=limit {
+    cost = rows[edge_count][node] else continue
+    if cost < (best?.1 else i128.max_value()) { best = (edge_count, cost) }
+  }
+
+  best
 }

@@ -1,0 +1,42 @@
+// Bellman-Ford in strict rounds, each of which allows a walk one more edge.
+//
+// A round only scans the nodes whose costs fell in the one before, and the search stops once none
+// has. Only the falls are kept, so a limit that's never needed takes no time or memory. No round
+// depends on the limit, so a smaller limit's search is the beginning of a larger one's.
+import ./forest { Branch, root }
+import ./graph { Graph }
+import ./history { History }
+
+// The histories are indexed by node.
+pub data Rounds { histories: List<History> }
+
+internal fn Rounds.new(graph: Graph, starts: [Int], limit: Size) -> Rounds {
+  var rounds = Rounds { histories: List.filled(graph.node_count, History()) }
+  var fallen = List<Size>()
+  for start in starts {
+    if rounds.histories[start].consider(root) { fallen.push(start) }
+  }
+
+  for depth in 0..limit {
+    if fallen.is_empty() { break }
+    fallen = rounds.extend(graph, fallen, depth)
+  }
+
+  rounds
+}
+
+// Adds an edge to each best walk of this depth, which end at these nodes. Returns the nodes whose
+// costs fall as a result.
+fn Rounds.extend(edit self, graph: Graph, nodes: [Size], depth: Size) -> List<Size> {
+  // The costs are read first, since a saving that's made in this round has used up its edge.
+  costs = nodes.map(node => @histories[node].lowest_cost())
+  var fallen = List<Size>()
+  for i, node in nodes {
+    for exit in graph.exits_of(node) {
+      offer = Branch { cost: costs[i] + exit.cost, depth: depth + 1, via: exit.id }
+      if @histories[exit.to].consider(offer) { fallen.push(exit.to) }
+    }
+  }
+
+  fallen
+}
