@@ -62,6 +62,12 @@ pub fn Graph.new(node_count: Size, take edges: List<Edge>) -> Graph fails NoSuch
 
 pub fn Graph.has_node(self, node: Int) -> Bool { 0 <= node < @node_count }
 
+internal fn Graph.check_starts(self, starts: [Int]) fails NoSuchNode {
+  if starts.first_where(start => not @has_node(start)) is some(node) {
+    fail NoSuchNode { node, node_count: @node_count }
+  }
+}
+
 internal fn Graph.exits_of(self, node: Size) -> [Exit] {
   claim if @has_node(node) { are_exits(result, @edges, node) }
 

@@ -1,6 +1,7 @@
 // Bellman-Ford as a textbook has it. It's slow, and shares no code with the package's searches.
 import ./findings { Label }
 import ./graph { Graph }
+import ./limited { LimitedLabel }
 
 pub fn plain_labels(graph: Graph, starts: [Int]) -> List<Label> {
   var labels = List.filled(graph.node_count, Label.unreachable)
@@ -63,4 +64,11 @@ pub fn plain_best(rows: [List<i128?>], node: Size, limit: Size) -> (Size, i128)?
   }
 
   best
+}
+
+// The rows have to go as far as the number of nodes, to tell what's too far from what's
+// unreachable.
+pub fn plain_limited_label(rows: [List<i128?>], node: Size, limit: Size) -> LimitedLabel {
+  if plain_best(rows, node, limit) is some((_, cost)) { return :within(cost) }
+  :too_far(rows.find_where(row => row[node] is not none) else return :unreachable)
 }

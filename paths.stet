@@ -26,9 +26,7 @@ pub fn Paths.new(graph: Graph, starts: [Int]) -> Paths fails NoSuchNode {
     every node: Int { result.starts.has(node) == starts.has(node) }
   }
 
-  if starts.first_where(start => not graph.has_node(start)) is some(node) {
-    fail NoSuchNode { node, node_count: graph.node_count }
-  }
+  graph.check_starts(starts)
 
   // The search is proved to pass this check. The claims about labels and costs rest on the check
   // alone, so they hold however the search is changed.

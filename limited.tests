@@ -1,0 +1,118 @@
+import sim
+import tasks
+import ./model { plain_costs, plain_limited_label }
+import ./paths { Paths }
+import ./samples {
+  ExtremeEdges, SmallEdges, SmallNode, extreme_graph, graph_of, small_graph, steep_graph,
+  winding_graph,
+}
+
+fn detours() -> Graph {
+  graph_of(5, [(0, 3, 10), (0, 1, 4), (1, 3, 3), (1, 2, -2), (2, 3, 1)])
+}
+
+fn panics(call: fn()) -> Bool {
+  tasks.isolated(() => call()) catch tasks.StopReport(_) { return true }
+  false
+}
+
+test "each extra edge buys a cheaper detour" {
+  walks = LimitedWalks(detours(), [0], 3)
+  expect walks.label(3) == :within(3)
+  expect walks.label_within(3, 2) == :within(7)
+  expect walks.label_within(2, 1) == :too_far(2)
+  expect walks.label_within(0, 0) == :within(0) and walks.label_within(3, 0) == :too_far(1)
+  expect walks.label_within(4, each(0..4)) == :unreachable
+}
+
+test "a negative loop is taken as often as the limit allows" {
+  graph = graph_of(3, [(0, 1, 2), (1, 0, -5), (1, 2, 1)])
+  walks = LimitedWalks(graph, [0], 5)
+  expect walks.label(1) == :within(-4) and walks.label(2) == :within(0)
+  expect Paths(graph, [0]).label(each(0..3)) == :unbounded
+}
+
+test "a loop that adds up to nothing is never taken" {
+  graph = graph_of(3, [(0, 1, 0), (1, 0, 0), (1, 2, 5), (0, 2, 5)])
+  walks = LimitedWalks(graph, [0], 1_000_000)
+  expect walks.label(2) == :within(5) and walks.label(0) == :within(0)
+}
+
+test "the best start depends on the limit" {
+  graph = graph_of(3, [(0, 1, -3), (1, 2, 1)])
+  walks = LimitedWalks(graph, [0, 1, 1], 2)
+  expect walks.label(2) == :within(-2) and walks.label_within(2, 1) == :within(1)
+  expect LimitedWalks(graph, [], 2).label(each(0..3)) == :unreachable
+}
+
+test "a million laps of the lowest cost add up exactly" {
+  walks = LimitedWalks(graph_of(1, [(0, 0, Int.min_value())]), [0], 1_000_000)
+  expect walks.label(0) == :within(-9223372036854775808000000)
+}
+
+test "a limit has to be from 0 to a million" {
+  limit = each(-1, 1_000_001, Int.min_value(), Int.max_value())
+  expect LimitedWalks(detours(), [0], limit) fails BadLimit(refusal) and refusal.limit == limit
+  expect LimitedWalks(graph_of(0, []), [], each(0, 1_000_000)) succeeds
+}
+
+expect "{BadLimit { limit: -1 }}" == "a limit on edges has to be from 0 to 1,000,000, and -1 isn't"
+
+test "a bad start is refused before a bad limit" {
+  expect LimitedWalks(detours(), [5], each(3, -1)) fails NoSuchNode { node: 5, node_count: 5 }
+}
+
+test "asking beyond the search's limit panics, as asking about a missing node does" {
+  walks = LimitedWalks(detours(), [0], 3)
+  (node, limit) = each((0, -1), (0, 4), (4, 4), (-1, 3), (5, 3))
+  sim.allow_panics(1)
+  expect panics(() => { _ = walks.label_within(node, limit) })
+  expect not panics(() => { _ = walks.label_within(4, 3) })
+}
+
+// Every smaller limit is checked too, against both the textbook and a fresh search.
+fn expect_textbook_answers(graph: Graph, starts: [Int], limit: Size) {
+  rows = plain_costs(graph, starts, max(limit, graph.node_count))
+  walks = LimitedWalks(graph, starts, limit)
+  for smaller in 0..=limit {
+    fresh = LimitedWalks(graph, starts, smaller)
+    for node in 0..graph.node_count {
+      expect walks.label_within(node, smaller) == plain_limited_label(rows, node, smaller)
+      expect walks.label_within(node, smaller) == fresh.label(node)
+    }
+  }
+}
+
+type SmallLimit = Int where 0 <= it <= 15
+
+test "small graphs get the textbook's answers" (
+  edges: SmallEdges,
+  starts: List<SmallNode>,
+  limit: SmallLimit,
+) {
+  expect_textbook_answers(small_graph(edges), starts.map(start => Int(start)), limit)
+}
+
+test "extreme costs get the textbook's answers" (edges: ExtremeEdges, limit: SmallLimit) {
+  expect_textbook_answers(extreme_graph(edges), [0], limit)
+}
+
+test "winding and steep graphs get the textbook's answers" (seed: u64, limit: SmallLimit) {
+  for graph in [winding_graph(seed), steep_graph(seed)] {
+    expect_textbook_answers(graph, [0, graph.node_count / 2], limit)
+  }
+}
+
+test "the two searches never contradict each other" (seed: u64, limit: SmallLimit) {
+  graph = winding_graph(seed)
+  starts = [0, graph.node_count / 2]
+  paths = Paths(graph, starts)
+  short = LimitedWalks(graph, starts, limit)
+  long = LimitedWalks(graph, starts, graph.node_count - 1)
+  for node in 0..graph.node_count {
+    expect (paths.label(node) is :unreachable) == (short.label(node) is :unreachable)
+    :finite(lowest) = paths.label(node) else continue
+    if short.label(node) is :within(cost) { expect cost >= lowest }
+    expect long.label(node) == :within(lowest)
+  }
+}
