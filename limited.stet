@@ -1,6 +1,6 @@
 // The answers to one search with a limit on the edges in a walk, and to every smaller limit.
 import ./forest { Forest }
-import ./graph { Graph, NoSuchNode }
+import ./graph { Graph, NoSuchNode, Walk }
 import ./rounds { Rounds }
 
 const max_limit = 1_000_000
@@ -52,4 +52,19 @@ pub fn LimitedWalks.label_within(self, node: Int, limit: Int) -> LimitedLabel {
 
   if @rounds.histories[node].best_within(limit) is some(fall) { return :within(fall.cost) }
   if @direct.get(node) is some(branch) { :too_far(branch.depth) } else { :unreachable }
+}
+
+// Returns a cheapest walk to a node from a start, or none if the node isn't within the limit. Of
+// the cheapest, it has the fewest edges.
+pub fn LimitedWalks.walk_to(self, node: Int) -> Walk? {
+  require @graph.has_node(node)
+
+  @walk_within(node, @limit)
+}
+
+// Returns the walk that a search with this limit would give.
+pub fn LimitedWalks.walk_within(self, node: Int, limit: Int) -> Walk? {
+  require @graph.has_node(node), 0 <= limit <= @limit
+
+  @rounds.walk_to(@graph, node, limit)
 }

@@ -1,6 +1,6 @@
 import sim
 import tasks
-import ./model { plain_costs, plain_limited_label }
+import ./model { plain_best, plain_costs, plain_limited_label }
 import ./paths { Paths }
 import ./samples {
   ExtremeEdges, SmallEdges, SmallNode, extreme_graph, graph_of, small_graph, steep_graph,
@@ -18,17 +18,19 @@ fn panics(call: fn()) -> Bool {
 
 test "each extra edge buys a cheaper detour" {
   walks = LimitedWalks(detours(), [0], 3)
-  expect walks.label(3) == :within(3)
-  expect walks.label_within(3, 2) == :within(7)
-  expect walks.label_within(2, 1) == :too_far(2)
+  expect walks.label(3) == :within(3) and walks.walk_to(3)?.edges == [1, 3, 4]
+  expect walks.label_within(3, 2) == :within(7) and walks.walk_within(3, 2)?.edges == [1, 2]
+  expect walks.label_within(2, 1) == :too_far(2) and walks.walk_within(2, 1) is none
   expect walks.label_within(0, 0) == :within(0) and walks.label_within(3, 0) == :too_far(1)
-  expect walks.label_within(4, each(0..4)) == :unreachable
+  expect walks.walk_within(0, 0) == Walk { nodes: [0], edges: [], cost: 0 }
+  expect walks.label_within(4, each(0..4)) == :unreachable and walks.walk_to(4) is none
 }
 
 test "a negative loop is taken as often as the limit allows" {
   graph = graph_of(3, [(0, 1, 2), (1, 0, -5), (1, 2, 1)])
   walks = LimitedWalks(graph, [0], 5)
   expect walks.label(1) == :within(-4) and walks.label(2) == :within(0)
+  expect walks.walk_to(1)?.edges == [0, 1, 0, 1, 0] and walks.walk_to(2)?.edges == [0, 1, 0, 2]
   expect Paths(graph, [0]).label(each(0..3)) == :unbounded
 }
 
@@ -36,18 +38,36 @@ test "a loop that adds up to nothing is never taken" {
   graph = graph_of(3, [(0, 1, 0), (1, 0, 0), (1, 2, 5), (0, 2, 5)])
   walks = LimitedWalks(graph, [0], 1_000_000)
   expect walks.label(2) == :within(5) and walks.label(0) == :within(0)
+  expect walks.walk_to(2)?.edges == [3] and walks.walk_to(0)?.edges.size == 0
 }
 
 test "the best start depends on the limit" {
   graph = graph_of(3, [(0, 1, -3), (1, 2, 1)])
   walks = LimitedWalks(graph, [0, 1, 1], 2)
   expect walks.label(2) == :within(-2) and walks.label_within(2, 1) == :within(1)
+  expect walks.walk_to(2)?.edges == [0, 1]
+  expect walks.walk_within(2, 1) == Walk { nodes: [1, 2], edges: [1], cost: 1 }
   expect LimitedWalks(graph, [], 2).label(each(0..3)) == :unreachable
+}
+
+test "a round trip takes the best of several negative loops" {
+  rebates = Map.of_pairs([((3, 4), -110), ((10, 11), -800), ((20, 21), -4900)])
+  var edges = List<(Int, Int, Int)>()
+  for from in 0..30 {
+    for to in 0..30 {
+      if from != to { edges.push((from, to, rebates.get((from, to)) else 100)) }
+    }
+  }
+
+  walks = LimitedWalks(graph_of(30, edges), [0], 5)
+  expect walks.walk_within(0, 4)?.nodes == [0, 20, 21, 0]
 }
 
 test "a million laps of the lowest cost add up exactly" {
   walks = LimitedWalks(graph_of(1, [(0, 0, Int.min_value())]), [0], 1_000_000)
   expect walks.label(0) == :within(-9223372036854775808000000)
+  walk = try walks.walk_to(0)
+  expect walk.edges.size == 1_000_000 and walk.cost == -9223372036854775808000000
 }
 
 test "a limit has to be from 0 to a million" {
@@ -65,8 +85,9 @@ test "a bad start is refused before a bad limit" {
 test "asking beyond the search's limit panics, as asking about a missing node does" {
   walks = LimitedWalks(detours(), [0], 3)
   (node, limit) = each((0, -1), (0, 4), (4, 4), (-1, 3), (5, 3))
-  sim.allow_panics(1)
+  sim.allow_panics(2)
   expect panics(() => { _ = walks.label_within(node, limit) })
+  expect panics(() => { _ = walks.walk_within(node, limit) })
   expect not panics(() => { _ = walks.label_within(4, 3) })
 }
 
@@ -79,6 +100,13 @@ fn expect_textbook_answers(graph: Graph, starts: [Int], limit: Size) {
     for node in 0..graph.node_count {
       expect walks.label_within(node, smaller) == plain_limited_label(rows, node, smaller)
       expect walks.label_within(node, smaller) == fresh.label(node)
+      found = walks.walk_within(node, smaller)
+      expect found == fresh.walk_to(node)
+      expect found.map(walk => (walk.edges.size, walk.cost)) == plain_best(rows, node, smaller)
+      if found is some(walk) {
+        expect graph.walk(walk.start(), walk.edges) == walk
+        expect starts.has(walk.start()) and walk.end() == node
+      }
     }
   }
 }

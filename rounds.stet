@@ -4,7 +4,7 @@
 // has. Only the falls are kept, so a limit that's never needed takes no time or memory. No round
 // depends on the limit, so a smaller limit's search is the beginning of a larger one's.
 import ./forest { Branch, root }
-import ./graph { Graph }
+import ./graph { Graph, Walk }
 import ./history { History }
 
 // The histories are indexed by node.
@@ -39,4 +39,17 @@ fn Rounds.extend(edit self, graph: Graph, nodes: [Size], depth: Size) -> List<Si
   }
 
   fallen
+}
+
+// Returns a cheapest walk to a node within a limit, or none if there's no walk that short.
+internal fn Rounds.walk_to(self, graph: Graph, node: Size, limit: Size) -> Walk? {
+  last = try @histories[node].best_within(limit)
+  var nodes = List<Size>.filled(last.depth + 1, node), edges = List<Size>.filled(last.depth, 0)
+  for step in reverse 0..last.depth {
+    id = @histories[nodes[step + 1]].best_within(step + 1)?.via else never
+    edges[step] = id
+    nodes[step] = graph.edges[id].from
+  }
+
+  Walk { nodes, edges, cost: last.cost }
 }
