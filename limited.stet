@@ -68,3 +68,11 @@ pub fn LimitedWalks.walk_within(self, node: Int, limit: Int) -> Walk? {
 
   @rounds.walk_to(@graph, node, limit)
 }
+
+// Returns what more edges buy, as pairs of edge count and cost. There's one for the first limit at
+// which the node is within reach, and one for each later limit at which its cost falls.
+pub fn LimitedWalks.trade_off(self, node: Int) -> List<(Size, i128)> {
+  require @graph.has_node(node)
+
+  @rounds.histories[node].falls.map(fall => (fall.depth, fall.cost))
+}

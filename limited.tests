@@ -1,6 +1,6 @@
 import sim
 import tasks
-import ./model { plain_best, plain_costs, plain_limited_label }
+import ./model { plain_best, plain_costs, plain_limited_label, plain_trade_off }
 import ./paths { Paths }
 import ./samples {
   ExtremeEdges, SmallEdges, SmallNode, extreme_graph, graph_of, small_graph, steep_graph,
@@ -24,6 +24,7 @@ test "each extra edge buys a cheaper detour" {
   expect walks.label_within(0, 0) == :within(0) and walks.label_within(3, 0) == :too_far(1)
   expect walks.walk_within(0, 0) == Walk { nodes: [0], edges: [], cost: 0 }
   expect walks.label_within(4, each(0..4)) == :unreachable and walks.walk_to(4) is none
+  expect walks.trade_off(3) == [(1, 10), (2, 7), (3, 3)] and walks.trade_off(4).is_empty()
 }
 
 test "a negative loop is taken as often as the limit allows" {
@@ -31,6 +32,7 @@ test "a negative loop is taken as often as the limit allows" {
   walks = LimitedWalks(graph, [0], 5)
   expect walks.label(1) == :within(-4) and walks.label(2) == :within(0)
   expect walks.walk_to(1)?.edges == [0, 1, 0, 1, 0] and walks.walk_to(2)?.edges == [0, 1, 0, 2]
+  expect walks.trade_off(0) == [(0, 0), (2, -3), (4, -6)]
   expect Paths(graph, [0]).label(each(0..3)) == :unbounded
 }
 
@@ -39,6 +41,7 @@ test "a loop that adds up to nothing is never taken" {
   walks = LimitedWalks(graph, [0], 1_000_000)
   expect walks.label(2) == :within(5) and walks.label(0) == :within(0)
   expect walks.walk_to(2)?.edges == [3] and walks.walk_to(0)?.edges.size == 0
+  expect walks.trade_off(2) == [(1, 5)]
 }
 
 test "the best start depends on the limit" {
@@ -47,6 +50,7 @@ test "the best start depends on the limit" {
   expect walks.label(2) == :within(-2) and walks.label_within(2, 1) == :within(1)
   expect walks.walk_to(2)?.edges == [0, 1]
   expect walks.walk_within(2, 1) == Walk { nodes: [1, 2], edges: [1], cost: 1 }
+  expect walks.trade_off(1) == [(0, 0), (1, -3)]
   expect LimitedWalks(graph, [], 2).label(each(0..3)) == :unreachable
 }
 
@@ -61,6 +65,7 @@ test "a round trip takes the best of several negative loops" {
 
   walks = LimitedWalks(graph_of(30, edges), [0], 5)
   expect walks.walk_within(0, 4)?.nodes == [0, 20, 21, 0]
+  expect walks.trade_off(0) == [(0, 0), (3, -4700), (5, -9500)]
 }
 
 test "a million laps of the lowest cost add up exactly" {
@@ -100,6 +105,7 @@ fn expect_textbook_answers(graph: Graph, starts: [Int], limit: Size) {
     for node in 0..graph.node_count {
       expect walks.label_within(node, smaller) == plain_limited_label(rows, node, smaller)
       expect walks.label_within(node, smaller) == fresh.label(node)
+      expect fresh.trade_off(node) == plain_trade_off(rows, node, smaller)
       found = walks.walk_within(node, smaller)
       expect found == fresh.walk_to(node)
       expect found.map(walk => (walk.edges.size, walk.cost)) == plain_best(rows, node, smaller)

@@ -72,3 +72,13 @@ pub fn plain_limited_label(rows: [List<i128?>], node: Size, limit: Size) -> Limi
   if plain_best(rows, node, limit) is some((_, cost)) { return :within(cost) }
   :too_far(rows.find_where(row => row[node] is not none) else return :unreachable)
 }
+
+pub fn plain_trade_off(rows: [List<i128?>], node: Size, limit: Size) -> List<(Size, i128)> {
+  var pairs = List<(Size, i128)>()
+  for smaller in 0..=limit {
+    (_, cost) = plain_best(rows, node, smaller) else continue
+    if pairs.last()?.1 != cost { pairs.push((smaller, cost)) }
+  }
+
+  pairs
+}
