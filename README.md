@@ -1,5 +1,5 @@
 # bellman
-Shortest paths in a directed graph whose edges may pay as well as charge. It runs Bellman-Ford from the starting nodes that you choose, and labels each node unreachable, finite or unbounded below. It returns a cheapest path to a finite node, and the negative loop behind an unbounded one. For a graph with no negative loop, it also finds node offsets that make every cost nonnegative, so that Dijkstra's algorithm can take over.
+Shortest paths in a directed graph whose edges may pay as well as charge. It runs Bellman-Ford from the starting nodes that you choose, and labels each node unreachable, finite or unbounded below. It returns a cheapest path to a finite node, and the negative loop behind an unbounded one. For a graph with no negative loop, it also finds node offsets that make every cost nonnegative, so that Dijkstra's algorithm can take over. A second search finds the cheapest walks within a limit on edges, which have a cost even behind a negative loop.
 
 Add it to your project with `stet add PATH/TO/THIS/FOLDER local/bellman`, and then:
 
@@ -37,6 +37,35 @@ no offsets exist, since a loop through node 3 costs -1
 
 Without the last edge, the last line is `edge 1 now costs 0`. demo/main.stet is a longer example, which plans routes for an electric truck.
 
+## A best round trip
+To find the best round trip of at most so many edges, search from just one start, and ask about that same node. Here a trader holds currency 0, and will make five trades at most:
+
+```stet
+import local/bellman { Edge, Graph, LimitedWalks }
+
+fn main() {
+  trades = Graph(3, [
+    Edge { from: 0, to: 1, cost: 5 },
+    Edge { from: 1, to: 0, cost: -6 },
+    Edge { from: 1, to: 2, cost: -20 },
+    Edge { from: 2, to: 0, cost: 8 },
+  ])
+
+  walks = LimitedWalks(trades, [0], 5)
+  Console.print("{walks.trade_off(0)}")
+  if walks.walk_to(0) is some(trip) { Console.print("{trip.nodes} costs {trip.cost}") }
+  if walks.walk_within(0, 3) is some(trip) { Console.print("{trip.nodes} costs {trip.cost}") }
+}
+```
+
+```text
+[(0, 0), (2, -1), (3, -7), (5, -8)]
+[0, 1, 0, 1, 2, 0] costs -8
+[0, 1, 2, 0] costs -7
+```
+
+If no round trip pays, the best is to stay put, by a walk with no edges. With several starts, the walk might begin at another one.
+
 ## The calls
 Nodes are numbered from 0, and an edge's id is its position in your list. Parallel edges, and edges from a node to itself, are fine. A cost is any Int, and totals are i128s, so they're exact. A `Walk` has its `nodes`, the ids of its `edges` and its `cost`.
 
@@ -52,19 +81,29 @@ Nodes are numbered from 0, and an edge's id is its position in your list. Parall
 | `offsets.at(node)` | Returns a node's offset. |
 | `offsets.adjusted_cost(id)` | Returns an edge's `cost + at(from) - at(to)`. |
 | `offsets.original_cost(from, to, total)` | Turns a path's total of adjusted costs back into its real cost. It requires that the answer, `total - at(from) + at(to)`, fits an i128, as it does for any real path. |
+| `LimitedWalks(graph, starts, limit)` | Searches the walks of at most `limit` edges, which may repeat nodes and edges. Fails with `NoSuchNode` for a bad start, or else with `BadLimit`, which holds the `limit`, if that isn't from 0 to 1,000,000. |
+| `walks.label(node)` | Returns `:within(cost)`, `:too_far(edge_count)` with the fewest edges that a walk there needs, or `:unreachable`. |
+| `walks.walk_to(node)` | Returns a cheapest `Walk` from a start, with the fewest edges of those that tie, or none if the node isn't within the limit. |
+| `walks.label_within(node, limit)`, `walks.walk_within(node, limit)` | Return what a fresh search with a smaller limit would, without searching again. |
+| `walks.trade_off(node)` | Returns a list of `(edge_count, cost)`, for the first limit that reaches the node and each later one at which its cost falls. It's empty if the node isn't within the limit. |
 
-Asking a `Paths` or an `Offsets` about a node or an edge that doesn't exist panics, as a bad index does. `graph.has_node(node)` tests a node first.
+Asking a `Paths`, an `Offsets` or a `LimitedWalks` about a node or an edge that doesn't exist panics, as a bad index does. So does asking with a limit below 0 or above the search's own, which is `walks.limit`. `graph.has_node(node)` tests a node first.
 
 ## Speed
 With a million nodes and five million random edges, making the graph took 0.7 s and a search 1.6 s. A grid of a million nodes took 0.3 s to search. test/large.stet times these shapes and others, and at that size it needed 550 MB. Finding offsets is one search, and reading a path or a loop takes time in proportion to its length.
 
 A search takes linear time if the graph has no loops. It's slower if even one edge leads back, as a deadline does in a schedule, and by how much depends on the order of the nodes and edges. Two random schedules of a million nodes, with one deadline each, took 5 s and 57 s.
 
-The worst case is Bellman-Ford's, nodes times edges. It's met when many nodes all lead to each other, and the cheapest paths have far more edges than the most direct ones. That can happen with no negative cost, and with just one edge that leads back. slow/worst_case.stet builds two such graphs, and with 32,000 nodes and 192,000 edges each took 13 s. A call can't be given a limit on its work, so mind this if strangers supply the graph.
+The worst case is Bellman-Ford's, nodes times edges. It's met when many nodes all lead to each other, and the cheapest paths have far more edges than the most direct ones. That can happen with no negative cost, and with just one edge that leads back. slow/worst_case.stet builds two such graphs, and with 32,000 nodes and 192,000 edges each took 13 s. `Paths` and `Offsets` can't be given a limit on their work, so mind this if strangers supply the graph.
+
+### With a limit on edges
+Beyond a few passes over the graph, `LimitedWalks` takes at worst the limit times the edges. It only does work when a node's cost falls: it keeps 40 bytes, and scans that node's edges. It stops once no cost falls, so a generous limit costs nothing by itself. With a limit of 1,000,000, a chain of a million nodes took 0.2 s, and 200,000 nodes with a million random edges took 0.8 s. test/limits.stet times these. Reading a label is a binary search of the node's trade-off, and reading a walk is one for each edge.
+
+**If a negative loop is in reach, a large limit is costly.** Costs behind the loop never stop falling, so the search runs all the way to the limit. Time can then be the limit times the edges behind the loop, and memory 40 bytes times the limit times the nodes behind it. slow/long_loops.stet has 30 nodes and 870 edges, all of them negative. A limit of 1,000 took 5 ms, and one of 1,000,000 took 11 s and 1.2 GB. A thousand such nodes would need 40 GB, and running out of memory panics. So ask for no more edges than you'd use, or first see whether `Paths` calls any node unbounded. With no such loop, costs stop falling before the limit reaches the number of nodes, though a graph can be built in which most of them fall at every step until then.
 
 ## What's proved, checked and tested
 **Proved,** for every graph and any costs:
-- Every call in the table ends without a panic, if it's asked about nodes and edges that exist, and `original_cost` is within its limit.
+- Every call of `Graph`, `Paths` and `Offsets` ends without a panic, if it's asked about nodes and edges that exist, and `original_cost` is within its limit.
 - `Graph` and `Paths` fail exactly when they're given a node that doesn't exist. `NoSuchNode` then names such a node, and the graph's size.
 - `graph.walk` accepts exactly the real walks.
 - A node is unbounded exactly when a loop of negative total lies on a walk from a start to it, and `loop_behind` then returns such a loop and walk.
@@ -80,6 +119,7 @@ The worst case is Bellman-Ford's, nodes times edges. It's met when many nodes al
 **Checked on every call.** `Paths` and `Offsets` check the search's findings in one more pass over the graph. It's proved that this check always passes, and that findings which pass it are right.
 
 **Only tested.**
+- All that `LimitedWalks` does.
 - That a graph with no loops takes linear time. For eighteen kinds of such graph, both as they are and with four kinds of deadline, test/linear.stet fails if one of 32,000 nodes takes over 24 times as long as 128 of 250 nodes. That catches quadratic time, but wouldn't catch a small slowdown, and other graphs with a deadline can be quadratic. The other times under Speed were only measured.
 - That the components are the right ones, and that they and a sweep's nodes are in order.
 
