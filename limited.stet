@@ -26,6 +26,8 @@ pub type LimitedWalks {
   // Holds a path with the fewest edges to each node that a start leads to, whatever the limit.
   direct: Forest,
 }
+  claim @rounds.fits(@graph, @limit), @rounds.misses_no_edge(@graph, @limit)
+  claim every node: Int { @rounds.starts_at(node) == @starts.has(node) }
 
 // Finds the cheapest walks of at most `limit` edges from any of the starts. If a negative loop is
 // in reach, costs keep falling, so time and memory grow with the limit.

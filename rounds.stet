@@ -3,21 +3,39 @@
 // A round only scans the nodes whose costs fell in the one before, and the search stops once none
 // has. Only the falls are kept, so a limit that's never needed takes no time or memory. No round
 // depends on the limit, so a smaller limit's search is the beginning of a larger one's.
+part proofs/rounds
+
 import ./forest { Branch, root }
-import ./graph { Graph, Walk }
+import ./graph { Graph, Walk, could_total }
 import ./history { History }
 
 // The histories are indexed by node.
 pub data Rounds { histories: List<History> }
 
 internal fn Rounds.new(graph: Graph, starts: [Int], limit: Size) -> Rounds {
+  proved require every start in starts { graph.has_node(start) }
+  claim never panics
+  claim terminates
+  claim result.fits(graph, limit), result.misses_no_edge(graph, limit)
+  claim every node in 0..graph.node_count { result.starts_at(node) == starts.has(node) }
+
   var rounds = Rounds { histories: List.filled(graph.node_count, History()) }
   var fallen = List<Size>()
-  for start in starts {
+  for done, start in starts {
+    invariant rounds.histories.size == graph.node_count, rounds.fell_at(fallen, 0)
+    invariant every node, history in rounds.histories {
+      history.falls.size == (if starts[..done].has(node) { 1 } else { 0 })
+        and every fall in history.falls { fall == root }
+    }
+
     if rounds.histories[start].consider(root) { fallen.push(start) }
   }
 
   for depth in 0..limit {
+    invariant rounds.fits(graph, depth), rounds.misses_no_edge(graph, depth)
+    invariant rounds.fell_at(fallen, depth)
+    invariant every node in 0..graph.node_count { rounds.starts_at(node) == starts.has(node) }
+
     if fallen.is_empty() { break }
     fallen = rounds.extend(graph, fallen, depth)
   }
@@ -28,11 +46,30 @@ internal fn Rounds.new(graph: Graph, starts: [Int], limit: Size) -> Rounds {
 // Adds an edge to each best walk of this depth, which end at these nodes. Returns the nodes whose
 // costs fall as a result.
 fn Rounds.extend(edit self, graph: Graph, nodes: [Size], depth: Size) -> List<Size> {
+  spec before = old self
+  proved require @fits(graph, depth), @misses_no_edge(graph, depth), @fell_at(nodes, depth)
+  proved require depth < 1 << 56
+  claim never panics
+  claim terminates
+  claim @fits(graph, depth + 1), @misses_no_edge(graph, depth + 1), @fell_at(result, depth + 1)
+  claim every node in 0..graph.node_count { @starts_at(node) == before.starts_at(node) }
+
   // The costs are read first, since a saving that's made in this round has used up its edge.
   costs = nodes.map(node => @histories[node].lowest_cost())
   var fallen = List<Size>()
   for i, node in nodes {
-    for exit in graph.exits_of(node) {
+    invariant @is_in_round(graph, before, depth + 1), @fell_at(fallen, depth + 1)
+    invariant every j in 0..i { @has_offered(graph, nodes[j], costs[j]) }
+
+    exits = graph.exits_of(node)
+    for done, exit in exits {
+      invariant @is_in_round(graph, before, depth + 1), @fell_at(fallen, depth + 1)
+      invariant every j in 0..i { @has_offered(graph, nodes[j], costs[j]) }
+      invariant every j in 0..done {
+        @histories[exits[j].to].costs_at_most(costs[i] + exits[j].cost)
+      }
+
+      prove could_total(costs[i], depth)
       offer = Branch { cost: costs[i] + exit.cost, depth: depth + 1, via: exit.id }
       if @histories[exit.to].consider(offer) { fallen.push(exit.to) }
     }
@@ -43,9 +80,26 @@ fn Rounds.extend(edit self, graph: Graph, nodes: [Size], depth: Size) -> List<Si
 
 // Returns a cheapest walk to a node within a limit, or none if there's no walk that short.
 internal fn Rounds.walk_to(self, graph: Graph, node: Size, limit: Size) -> Walk? {
+  proved require @is_traced(graph), graph.has_node(node)
+  claim never panics
+  claim terminates
+  claim (result is not none) == (@histories[node].best_within(limit) is not none)
+  claim if result is some(walk) {
+    graph.has_walk(walk) and @starts_at(walk.start()) and walk.end() == node
+  }
+
+  claim if result is some(walk) and @histories[node].best_within(limit) is some(best) {
+    walk.cost == best.cost and walk.edges.size == best.depth
+  }
+
   last = try @histories[node].best_within(limit)
   var nodes = List<Size>.filled(last.depth + 1, node), edges = List<Size>.filled(last.depth, 0)
   for step in reverse 0..last.depth {
+    invariant nodes.size == last.depth + 1, edges.size == last.depth, nodes[last.depth] == node
+    invariant every i in step..last.depth { graph.joins(edges[i], nodes[i], nodes[i + 1]) }
+    invariant graph.has_node(nodes[step])
+    invariant @histories[nodes[step]].holds(step, last.cost - graph.total(edges[step..]))
+
     id = @histories[nodes[step + 1]].best_within(step + 1)?.via else never
     edges[step] = id
     nodes[step] = graph.edges[id].from
