@@ -26,6 +26,9 @@ internal fn Forest.spread(edit self, graph: Graph, roots: [Int]) -> List<Size> {
   claim terminates
   claim @is_complete(graph), every node in roots { @has(node) }
   claim @has_grown(graph, before, roots, result)
+  claim if before.branches.is_empty() {
+    @is_direct(graph) and every node in roots { @depth(node) == 0 }
+  }
 
   @branches.grow_to(graph.node_count, none)
   var added = List<Size>(), visited = 0
@@ -33,6 +36,7 @@ internal fn Forest.spread(edit self, graph: Graph, roots: [Int]) -> List<Size> {
     invariant @has_grown(graph, before, roots, added), @is_true_to(graph)
     invariant @is_tallied(added)
     invariant every i in 0..done { @has(roots[i]) }
+    invariant every i in 0..added.size { @depth(added[i]) == 0 }
 
     if @has(node) { continue }
     @branches[node] = root
@@ -44,6 +48,7 @@ internal fn Forest.spread(edit self, graph: Graph, roots: [Int]) -> List<Size> {
     invariant @is_tallied(added), 0 <= visited <= added.size
     invariant every start in roots { @has(start) }
     invariant every i in 0..visited { @is_closed_at(graph, added[i]) }
+    invariant if before.branches.is_empty() { @is_layered(graph, roots, added, visited) }
     decreases graph.node_count - visited
 
     visited += 1
@@ -58,6 +63,7 @@ internal fn Forest.spread(edit self, graph: Graph, roots: [Int]) -> List<Size> {
       invariant every start in roots { @has(start) }
       invariant every i in 0..visited - 1 { @is_closed_at(graph, added[i]) }
       invariant every i in 0..done { @has(exits[i].to) }
+      invariant if before.branches.is_empty() { @is_layered(graph, roots, added, visited - 1) }
 
       if @has(exit.to) { continue }
       cost = parent.cost + exit.cost
@@ -97,6 +103,7 @@ internal fn Forest.walk_to(self, graph: Graph, node: Int) -> Walk? {
   }
 
   claim if result is some(walk) { @get(node)?.cost == walk.cost and walk.repeats_no_node() }
+  claim if result is some(walk) { walk.edges.size == @depth(node) }
 
   last = try @get(node)
   var nodes = List<Size>.filled(last.depth + 1, node), edges = List<Size>.filled(last.depth, 0)
@@ -160,4 +167,43 @@ pub spec fn Forest.has_grown(
 spec fn Forest.is_tallied(self, added: [Size]) -> Bool {
   added.size + @branches.count(branch => branch is none) <= @branches.size
     and every i, node in added { @get(node) is some(branch) and branch.depth <= i }
+}
+
+// A node that isn't in the forest counts as 0.
+pub spec fn Forest.depth(self, node: Int) -> Int { @get(node)?.depth else 0 }
+
+// Whether no edge skips a level, so that each path has the fewest edges of any from a root.
+pub spec fn Forest.is_direct(self, graph: Graph) -> Bool {
+  opaque
+  every edge in graph.edges {
+    if @has(edge.from) { @depth(edge.to) <= @depth(edge.from) + 1 }
+  }
+}
+
+// Whether nodes were added level by level, and no edge from one that's been visited skips a level.
+spec fn Forest.is_layered(self, graph: Graph, roots: [Int], added: [Size], visited: Int) -> Bool {
+  (every node in roots { @depth(node) == 0 })
+    and (every j in 0..added.size {
+      every i in 0..j { @depth(added[i]) <= @depth(added[j]) }
+    })
+    and (every j in 0..added.size {
+      if 0 <= visited < added.size { @depth(added[j]) <= @depth(added[visited]) + 1 }
+    })
+    and every i, node in added {
+      every edge in graph.edges {
+        if i < visited and edge.from == node { @depth(edge.to) <= @depth(node) + 1 }
+      }
+    }
+}
+
+// A walk from a root stays in the forest, and gets at most one level deeper with each edge.
+pub proof fn no_walk_is_shorter(forest: Forest, graph: Graph, walk: Walk) {
+  require forest.is_complete(graph), forest.is_direct(graph)
+  require graph.has_walk(walk), forest.has(walk.start()), forest.depth(walk.start()) == 0
+  claim forest.has(walk.end()) and forest.depth(walk.end()) <= walk.edges.size
+
+  unfold forest.is_direct(graph)
+  prove every i in 0..=walk.edges.size {
+    forest.has(walk.nodes[i]) and forest.depth(walk.nodes[i]) <= i
+  }
 }
