@@ -1,7 +1,7 @@
 // The answers to one search with a limit on the edges in a walk, and to every smaller limit.
-import ./forest { Forest }
+import ./forest { Forest, no_walk_is_shorter }
 import ./graph { Graph, NoSuchNode, Walk }
-import ./rounds { Rounds }
+import ./rounds { Rounds, every_walk_is_matched }
 
 const max_limit = 1_000_000
 
@@ -28,11 +28,27 @@ pub type LimitedWalks {
 }
   claim @rounds.fits(@graph, @limit), @rounds.misses_no_edge(@graph, @limit)
   claim every node: Int { @rounds.starts_at(node) == @starts.has(node) }
+  claim @direct.is_complete(@graph), @direct.is_direct(@graph)
+  claim every node: Int { @direct.has_root(node) == @starts.has(node) }
 
 // Finds the cheapest walks of at most `limit` edges from any of the starts. If a negative loop is
 // in reach, costs keep falling, so time and memory grow with the limit.
 pub fn LimitedWalks.new(graph: Graph, starts: [Int], limit: Int) -> LimitedWalks
     fails NoSuchNode | BadLimit {
+  spec has_good_starts = every start in starts { graph.has_node(start) }
+  claim never panics
+  claim terminates
+  claim succeeds == (has_good_starts and 0 <= limit <= 1_000_000)
+  claim if not has_good_starts {
+    fails NoSuchNode(refusal) and refusal.is_true_of(graph.node_count) and starts.has(refusal.node)
+  }
+
+  claim if has_good_starts and fails { fails BadLimit(refusal) and refusal.limit == limit }
+  claim if succeeds { identical(result.graph, graph) and result.limit == limit }
+  claim if succeeds {
+    every node: Int { result.starts.has(node) == starts.has(node) }
+  }
+
   graph.check_starts(starts)
   if not (0 <= limit <= max_limit) { fail BadLimit { limit } }
 
@@ -44,6 +60,9 @@ pub fn LimitedWalks.new(graph: Graph, starts: [Int], limit: Int) -> LimitedWalks
 
 pub fn LimitedWalks.label(self, node: Int) -> LimitedLabel {
   require @graph.has_node(node)
+  claim never panics
+  claim terminates
+  claim result == @label_within(node, @limit)
 
   @label_within(node, @limit)
 }
@@ -51,6 +70,26 @@ pub fn LimitedWalks.label(self, node: Int) -> LimitedLabel {
 // Returns the label that a search with this limit would give.
 pub fn LimitedWalks.label_within(self, node: Int, limit: Int) -> LimitedLabel {
   require @graph.has_node(node), 0 <= limit <= @limit
+  claim never panics
+  claim terminates
+
+  // No walk from a start does better than the label. `walk_within` shows that a cost can be had.
+  claim every walk: Walk {
+    if @is_route(walk, node) { result.allows(walk, limit) }
+  }
+
+  // A node that's too far can be reached by just that many edges.
+  claim if result is :too_far(needed) {
+    needed > limit and any walk: Walk { @is_route(walk, node) and walk.edges.size == needed }
+  }
+
+  prove every walk: Walk {
+    if @is_route(walk, node) { @accounts_for(walk, node) }
+  } by {
+    no_route_is_missed(self, walk, node)
+  }
+
+  prove if @direct.walk_to(@graph, node) is some(path) { @is_route(path, node) }
 
   if @rounds.histories[node].best_within(limit) is some(fall) { return :within(fall.cost) }
   if @direct.get(node) is some(branch) { :too_far(branch.depth) } else { :unreachable }
@@ -60,6 +99,9 @@ pub fn LimitedWalks.label_within(self, node: Int, limit: Int) -> LimitedLabel {
 // the cheapest, it has the fewest edges.
 pub fn LimitedWalks.walk_to(self, node: Int) -> Walk? {
   require @graph.has_node(node)
+  claim never panics
+  claim terminates
+  claim result == @walk_within(node, @limit)
 
   @walk_within(node, @limit)
 }
@@ -67,6 +109,27 @@ pub fn LimitedWalks.walk_to(self, node: Int) -> Walk? {
 // Returns the walk that a search with this limit would give.
 pub fn LimitedWalks.walk_within(self, node: Int, limit: Int) -> Walk? {
   require @graph.has_node(node), 0 <= limit <= @limit
+  claim never panics
+  claim terminates
+  claim (result is not none) == (@label_within(node, limit) is :within(_))
+  claim if result is some(walk) {
+    @is_route(walk, node)
+      and walk.edges.size <= limit
+      and @label_within(node, limit) == :within(walk.cost)
+  }
+
+  // Any other walk within the limit costs more, or costs the same and has no fewer edges.
+  claim every other: Walk {
+    if @is_route(other, node) and other.edges.size <= limit {
+      result is some(walk) and (walk.cost, walk.edges.size) <= (other.cost, other.edges.size)
+    }
+  }
+
+  prove every walk: Walk {
+    if @is_route(walk, node) { @accounts_for(walk, node) }
+  } by {
+    no_route_is_missed(self, walk, node)
+  }
 
   @rounds.walk_to(@graph, node, limit)
 }
@@ -77,4 +140,37 @@ pub fn LimitedWalks.trade_off(self, node: Int) -> List<(Size, i128)> {
   require @graph.has_node(node)
 
   @rounds.histories[node].falls.map(fall => (fall.depth, fall.cost))
+}
+
+// Whether a walk of any length goes from a start to this node.
+pub spec fn LimitedWalks.is_route(self, walk: Walk, node: Int) -> Bool {
+  @graph.has_walk(walk) and @starts.has(walk.start()) and walk.end() == node
+}
+
+// Whether a node that has this label under this limit could have this walk to it from a start.
+pub spec fn LimitedLabel.allows(self, walk: Walk, limit: Int) -> Bool {
+  match self {
+    :unreachable => false
+    :too_far(needed) => needed <= walk.edges.size
+    :within(lowest) => lowest <= walk.cost or walk.edges.size > limit
+  }
+}
+
+// Whether the search found a path that's as short as this walk and, if the walk is within the
+// limit, a fall that's as good.
+spec fn LimitedWalks.accounts_for(self, walk: Walk, node: Int) -> Bool {
+  @graph.has_node(node)
+    and @direct.has(node)
+    and @direct.depth(node) <= walk.edges.size
+    and (walk.edges.size > @limit or @rounds.histories[node].matches(walk.edges.size, walk.cost))
+}
+
+proof fn no_route_is_missed(walks: LimitedWalks, walk: Walk, node: Int) {
+  require walks.is_route(walk, node)
+  claim walks.accounts_for(walk, node)
+
+  no_walk_is_shorter(walks.direct, walks.graph, walk)
+  if walk.edges.size <= walks.limit {
+    every_walk_is_matched(walks.rounds, walks.graph, walks.limit, walk)
+  }
 }
