@@ -1,6 +1,7 @@
 // The answers to one search with a limit on the edges in a walk, and to every smaller limit.
 import ./forest { Forest, no_walk_is_shorter }
 import ./graph { Graph, NoSuchNode, Walk }
+import ./paths { Paths }
 import ./rounds { Rounds, every_walk_is_matched }
 
 const max_limit = 1_000_000
@@ -138,6 +139,23 @@ pub fn LimitedWalks.walk_within(self, node: Int, limit: Int) -> Walk? {
 // which the node is within reach, and one for each later limit at which its cost falls.
 pub fn LimitedWalks.trade_off(self, node: Int) -> List<(Size, i128)> {
   require @graph.has_node(node)
+  claim never panics
+  claim terminates
+  claim every i in 1..result.size {
+    result[i - 1].0 < result[i].0 and result[i - 1].1 > result[i].1
+  }
+
+  // Each pair is the label at its limit.
+  claim every pair in result {
+    pair.0 <= @limit and @label_within(node, pair.0) == :within(pair.1)
+  }
+
+  // No cost is left out, or listed later than the first limit that gets it.
+  claim every limit in 0..=@limit {
+    if @label_within(node, limit) is :within(cost) {
+      any pair in result { pair.0 <= limit and pair.1 == cost }
+    }
+  }
 
   @rounds.histories[node].falls.map(fall => (fall.depth, fall.cost))
 }
@@ -154,6 +172,52 @@ pub spec fn LimitedLabel.allows(self, walk: Walk, limit: Int) -> Bool {
     :too_far(needed) => needed <= walk.edges.size
     :within(lowest) => lowest <= walk.cost or walk.edges.size > limit
   }
+}
+
+// The search with a limit never contradicts the one without.
+pub proof fn searches_agree(paths: Paths, walks: LimitedWalks, node: Int, limit: Int) {
+  spec graph = paths.graph
+
+  require identical(walks.graph, graph), walks.starts == paths.starts
+  require graph.has_node(node), 0 <= limit <= walks.limit
+  require walks.walk_within(node, limit) returns _  // It does, unless memory runs out.
+
+  spec label = walks.label_within(node, limit)
+  claim (paths.label(node) is :unreachable) == (label is :unreachable)
+  claim if paths.label(node) is :finite(lowest) and label is :within(cost) { lowest <= cost }
+  claim if paths.label(node) is :finite(lowest) and limit >= graph.node_count - 1 {
+    label == :within(lowest)
+  }
+
+  prove if walks.direct.walk_to(graph, node) is some(path) { paths.is_route(path, node) }
+  prove if walks.walk_within(node, limit) is some(walk) { paths.is_route(walk, node) }
+
+  // A cheapest path repeats no node, so it has fewer edges than the graph has nodes.
+  if paths.path_to(node) is some(path) {
+    prove walks.is_route(path, node)
+    pigeonhole_in_range(path.nodes, visited => visited, 0, graph.node_count)
+  }
+
+  // An unbounded node is reached by way of its loop.
+  if paths.loop_behind(node) is some(found) {
+    no_route_is_missed(walks, found.lead_in, found.cycle.start())
+    prove every i in 0..=found.lead_out.edges.size { walks.direct.has(found.lead_out.nodes[i]) }
+  }
+}
+
+// Asking about a smaller limit gets the label that a fresh search would give, and a walk that has
+// the same cost and number of edges.
+pub proof fn smaller_limits_agree(walks: LimitedWalks, fresh: LimitedWalks, node: Int) {
+  require identical(walks.graph, fresh.graph), walks.starts == fresh.starts
+  require walks.graph.has_node(node), fresh.limit <= walks.limit
+  require walks.walk_within(node, fresh.limit) returns _, fresh.walk_to(node) returns _
+  claim walks.label_within(node, fresh.limit) == fresh.label(node)
+  claim walks.walk_within(node, fresh.limit)?.edges.size == fresh.walk_to(node)?.edges.size
+
+  prove if walks.direct.walk_to(walks.graph, node) is some(path) { fresh.is_route(path, node) }
+  prove if fresh.direct.walk_to(fresh.graph, node) is some(path) { walks.is_route(path, node) }
+  prove if walks.walk_within(node, fresh.limit) is some(walk) { fresh.is_route(walk, node) }
+  prove if fresh.walk_to(node) is some(walk) { walks.is_route(walk, node) }
 }
 
 // Whether the search found a path that's as short as this walk and, if the walk is within the
