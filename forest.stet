@@ -202,7 +202,6 @@ pub proof fn no_walk_is_shorter(forest: Forest, graph: Graph, walk: Walk) {
   require graph.has_walk(walk), forest.has(walk.start()), forest.depth(walk.start()) == 0
   claim forest.has(walk.end()) and forest.depth(walk.end()) <= walk.edges.size
 
-  unfold forest.is_direct(graph)
   prove every i in 0..=walk.edges.size {
     forest.has(walk.nodes[i]) and forest.depth(walk.nodes[i]) <= i
   }

@@ -215,7 +215,6 @@ pub proof fn smaller_limits_agree(walks: LimitedWalks, fresh: LimitedWalks, node
   claim walks.walk_within(node, fresh.limit)?.edges.size == fresh.walk_to(node)?.edges.size
 
   prove if walks.direct.walk_to(walks.graph, node) is some(path) { fresh.is_route(path, node) }
-  prove if fresh.direct.walk_to(fresh.graph, node) is some(path) { walks.is_route(path, node) }
   prove if walks.walk_within(node, fresh.limit) is some(walk) { fresh.is_route(walk, node) }
   prove if fresh.walk_to(node) is some(walk) { walks.is_route(walk, node) }
 }
