@@ -92,35 +92,42 @@ Asking a `Paths`, an `Offsets` or a `LimitedWalks` about a node or an edge that 
 ## Speed
 With a million nodes and five million random edges, making the graph took 0.7 s and a search 1.6 s. A grid of a million nodes took 0.3 s to search. test/large.stet times these shapes and others, and at that size it needed 550 MB. Finding offsets is one search, and reading a path or a loop takes time in proportion to its length.
 
-A search takes linear time if the graph has no loops. It's slower if even one edge leads back, as a deadline does in a schedule, and by how much depends on the order of the nodes and edges. Two random schedules of a million nodes, with one deadline each, took 5 s and 57 s.
+A search with no limit takes linear time if the graph has no loops. It's slower if even one edge leads back, as a deadline does in a schedule, and by how much depends on the order of the nodes and edges. Two random schedules of a million nodes, with one deadline each, took 5 s and 57 s.
 
 The worst case is Bellman-Ford's, nodes times edges. It's met when many nodes all lead to each other, and the cheapest paths have far more edges than the most direct ones. That can happen with no negative cost, and with just one edge that leads back. slow/worst_case.stet builds two such graphs, and with 32,000 nodes and 192,000 edges each took 13 s. `Paths` and `Offsets` can't be given a limit on their work, so mind this if strangers supply the graph.
 
 ### With a limit on edges
-Beyond a few passes over the graph, `LimitedWalks` takes at worst the limit times the edges. It only does work when a node's cost falls: it keeps 40 bytes, and scans that node's edges. It stops once no cost falls, so a generous limit costs nothing by itself. With a limit of 1,000,000, a chain of a million nodes took 0.2 s, and 200,000 nodes with a million random edges took 0.8 s. test/limits.stet times these. Reading a label is a binary search of the node's trade-off, and reading a walk is one for each edge.
+Beyond a few passes over the graph, `LimitedWalks` takes at worst the limit times the edges. Each time that one more edge lowers a node's cost, it keeps 40 bytes and scans that node's edges. It stops once no cost falls, so a generous limit costs nothing by itself. With a limit of 1,000,000, a chain of a million nodes took 0.2 s, and 200,000 nodes with a million random edges took 0.8 s. test/limits.stet times these. Reading a label is a binary search of the node's trade-off, and reading a walk is one for each edge.
 
 **If a negative loop is in reach, a large limit is costly.** Costs behind the loop never stop falling, so the search runs all the way to the limit. Time can then be the limit times the edges behind the loop, and memory 40 bytes times the limit times the nodes behind it. slow/long_loops.stet has 30 nodes and 870 edges, all of them negative. A limit of 1,000 took 5 ms, and one of 1,000,000 took 11 s and 1.2 GB. A thousand such nodes would need 40 GB, and running out of memory panics. So ask for no more edges than you'd use, or first see whether `Paths` calls any node unbounded. With no such loop, costs stop falling before the limit reaches the number of nodes, though a graph can be built in which most of them fall at every step until then.
 
 ## What's proved, checked and tested
 **Proved,** for every graph and any costs:
-- Every call of `Graph`, `Paths` and `Offsets` ends without a panic, if it's asked about nodes and edges that exist, and `original_cost` is within its limit.
+- Every call in the table ends without a panic, if it's asked about nodes and edges that exist and limits that the search covers, and `original_cost` is within its limit.
 - `Graph` and `Paths` fail exactly when they're given a node that doesn't exist. `NoSuchNode` then names such a node, and the graph's size.
 - `graph.walk` accepts exactly the real walks.
 - A node is unbounded exactly when a loop of negative total lies on a walk from a start to it, and `loop_behind` then returns such a loop and walk.
 - No walk from a start gets to a finite node for less than its cost, and `path_to` returns one at that cost.
 - No walk from a start gets to an unreachable node.
-- The cost of every walk that's returned is the sum of its edges' costs. No path, `lead_in` or `lead_out` visits a node twice, and a `cycle` repeats no node but its first.
+- The cost of every walk that's returned is the sum of its edges' costs. No path from `path_to`, `lead_in` or `lead_out` visits a node twice, and a `cycle` repeats no node but its first.
 - Offsets are returned only if the graph has no negative loop, and refused only with a real one. No adjusted cost is negative.
 - A node's offset is the lowest cost of a walk to it from any node. It's never positive, and it's 0 if no cost is negative.
 - Applying the offsets leaves the difference between any two walks with the same ends as it was, so the cheapest stays the cheapest. `original_cost` accepts any walk's total, and gives back its real cost.
+- `LimitedWalks` fails exactly when a start doesn't exist or the limit isn't from 0 to 1,000,000. A bad start comes first, and each error holds what was wrong.
+- For a search's limit and every smaller one, a node is within it exactly when a walk from a start gets there in that many edges or fewer. The walk that's returned is such a walk, at the label's cost. None within the limit costs less, and none that costs the same has fewer edges.
+- A node that's too far needs exactly the edges that its label says, and they're more than the limit. No walk gets to an unreachable one.
+- Asking about a smaller limit gets the label that a fresh search would, and a walk of the same cost and length.
+- A trade-off's counts rise and its costs fall. It has each cost that the node has at any limit up to the search's own, with the first limit that gets it, and nothing else.
+- The two searches call the same nodes unreachable. A finite node never costs less under a limit, and costs the same once the limit is at least the number of nodes less one.
 
 **Where the proofs stop.** They assume Stet's standard library, and that memory doesn't run out. They don't say how much time or memory a call takes. The search takes the graph's strongly connected components in order, and sweeps through a slow one in an order that follows its edges. It's only proved that every node is in a component, since the orders don't affect whether an answer is right.
 
 **Checked on every call.** `Paths` and `Offsets` check the search's findings in one more pass over the graph. It's proved that this check always passes, and that findings which pass it are right.
 
 **Only tested.**
-- All that `LimitedWalks` does.
+- That a smaller limit gets the very same walk as a fresh search, where several tie in both cost and length.
+- That a generous limit takes no time by itself. test/limits.stet fails if a search of up to a million nodes, with a limit of a million, takes over 10 s. Memory was only measured.
 - That a graph with no loops takes linear time. For eighteen kinds of such graph, both as they are and with four kinds of deadline, test/linear.stet fails if one of 32,000 nodes takes over 24 times as long as 128 of 250 nodes. That catches quadratic time, but wouldn't catch a small slowdown, and other graphs with a deadline can be quadratic. The other times under Speed were only measured.
 - That the components are the right ones, and that they and a sweep's nodes are in order.
 
-The tests also compare labels and offsets with a textbook Bellman-Ford on generated graphs, some of which have costs near the ends of an Int. Labels are compared on graphs of up to 500 nodes, and on every graph of three nodes with costs of -1 and 1 and no parallel edges. The check is given thirteen kinds of false findings.
+The tests also compare labels and offsets with a textbook Bellman-Ford on generated graphs, some of which have costs near the ends of an Int. Labels are compared on graphs of up to 500 nodes, and on every graph of three nodes with costs of -1 and 1 and no parallel edges. The check is given thirteen kinds of false findings. Labels, walks and trade-offs under limits of up to 15 are compared with a table of the lowest cost for each exact number of edges, on graphs of up to 60 nodes.
