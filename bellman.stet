@@ -2,6 +2,7 @@
 //
 // Make a `Graph` from a list of edges. `Paths(graph, starts)` then labels each node unreachable,
 // finite or unbounded, and `Offsets(graph)` finds offsets that make every cost nonnegative.
+// `offsets.adjusted_graph()` makes a graph that has those costs.
 // `LimitedWalks(graph, starts, limit)` finds the cheapest walks that have at most so many edges.
 
 pub module
@@ -13,6 +14,7 @@ import ./offsets
 import ./paths
 
 pub type BadLimit = limited.BadLimit
+pub type CostTooLarge = offsets.CostTooLarge
 pub type Edge = graph.Edge
 pub type Graph = graph.Graph
 pub type Label = findings.Label

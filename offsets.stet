@@ -1,5 +1,5 @@
 // Node offsets that make every cost nonnegative, as in Johnson's algorithm.
-import ./graph { Graph, Walk, total_is_bounded }
+import ./graph { Edge, Graph, Walk, total_is_bounded }
 import ./paths { Paths }
 
 // Applying them adds the offset of the node that an edge leaves to its cost, and subtracts the
@@ -16,6 +16,15 @@ pub data NoOffsets { cycle: Walk }
 NoOffsets is Shown {
   fn text(self) -> Text {
     "no offsets exist, since a loop through node {@cycle.start()} costs {@cycle.cost}"
+  }
+}
+
+// The edge with this id has an adjusted cost that's too large for an Int, so no graph can hold it.
+pub data CostTooLarge { id: Size, cost: i128 }
+
+CostTooLarge is Shown {
+  fn text(self) -> Text {
+    "edge {@id} has an adjusted cost of {@cost}, which doesn't fit an Int"
   }
 }
 
@@ -73,6 +82,19 @@ pub fn Offsets.adjusted_cost(self, id: Int) -> i128 {
 
   edge = @graph.edges[id]
   @at(edge.from) - @at(edge.to) + edge.cost
+}
+
+// Makes a graph with the same nodes and edges, in which each edge has its adjusted cost. Fails at
+// the first edge whose adjusted cost doesn't fit an Int.
+pub fn Offsets.adjusted_graph(self) -> Graph fails CostTooLarge {
+  var edges = List<Edge>()
+  for id, edge in @graph.edges {
+    cost = @adjusted_cost(id)
+    if cost > Int.max_value() { fail CostTooLarge { id, cost } }
+    edges.push(Edge { ..edge, cost: Int(cost) })
+  }
+
+  Graph(@graph.node_count, edges) catch _ { never }
 }
 
 // Turns the sum of the adjusted costs along a walk back into that walk's own cost. The answer has

@@ -2,6 +2,7 @@ import runtime
 import sim
 import tasks
 import ./graph { Edge }
+import ./limited { LimitedWalks }
 import ./model { plain_labels }
 import ./samples {
   ExtremeEdges, SmallEdges, extreme_graph, graph_of, small_graph, steep_graph, winding_graph,
@@ -43,6 +44,78 @@ test "a total is refused by the `require` if the answer wouldn't fit" {
     each((1, 0, i128.max_value()), (1, 0, i128.max_value() - 3), (0, 1, i128.min_value() + 3))
   expect tasks.isolated(() => offsets.original_cost(from, to, total)) fails tasks.StopReport { .. }
   expect runtime.last_stop() is some(stop) and stop.kind == "Requires"
+}
+
+fn hills() -> Graph {
+  graph_of(5, [(0, 1, 6), (0, 2, 9), (2, 1, -5), (1, 3, 2), (3, 4, -3), (4, 3, 4)])
+}
+
+// Each edge is written as (from, to, cost).
+fn edges_of(graph: Graph) -> List<(Int, Int, Int)> {
+  graph.edges.map(edge => (edge.from, edge.to, edge.cost))
+}
+
+test "the adjusted graph has the adjusted costs, and leaves the first graph as it was" {
+  graph = hills()
+  offsets = Offsets(graph)
+  adjusted = offsets.adjusted_graph()
+  expect adjusted.node_count == 5
+  expect edges_of(adjusted) == [(0, 1, 11), (0, 2, 9), (2, 1, 0), (1, 3, 0), (3, 4, 0), (4, 3, 1)]
+  expect graph.edges[2].cost == -5 and offsets.graph.edges[2].cost == -5 and offsets.at(4) == -6
+}
+
+test "a path in the adjusted graph turns back into its real cost" {
+  offsets = Offsets(hills())
+  paths = Paths(offsets.adjusted_graph(), [0])
+  expect paths.label(4) == :finite(9) and paths.path_to(4)?.edges == [1, 2, 3, 4]
+  expect offsets.original_cost(0, 4, 9) == 3 and hills().walk(0, [1, 2, 3, 4])?.cost == 3
+}
+
+test "the adjusted graph can be searched with a limit" {
+  offsets = Offsets(hills())
+  walks = LimitedWalks(offsets.adjusted_graph(), [0], 3)
+  expect walks.label(4) == :within(11) and walks.walk_to(4)?.edges == [0, 3, 4]
+  expect offsets.original_cost(0, 4, 11) == 5
+  expect walks.label_within(4, 2) == :too_far(3)
+}
+
+test "adjusting a second time changes nothing" {
+  adjusted = Offsets(hills()).adjusted_graph()
+  offsets = Offsets(adjusted)
+  expect List.filled_by(5, node => offsets.at(node)) == [0, 0, 0, 0, 0]
+  expect edges_of(offsets.adjusted_graph()) == edges_of(adjusted)
+}
+
+test "parallel edges, edges from a node to itself and untouched nodes all stay" {
+  adjusted = Offsets(graph_of(3, [(0, 1, -2), (0, 1, 5), (1, 1, 3), (1, 0, 2)])).adjusted_graph()
+  expect edges_of(adjusted) == [(0, 1, 0), (0, 1, 7), (1, 1, 3), (1, 0, 0)]
+  expect adjusted.node_count == 3 and Paths(adjusted, [0]).label(2) == :unreachable
+}
+
+test "a graph with no negative cost is its own adjusted graph" {
+  adjusted = Offsets(graph_of(3, [(0, 1, 3), (1, 2, 0), (2, 0, 7)])).adjusted_graph()
+  expect adjusted.node_count == 3 and edges_of(adjusted) == [(0, 1, 3), (1, 2, 0), (2, 0, 7)]
+
+  empty = Offsets(graph_of(0, [])).adjusted_graph()
+  expect empty.node_count == 0 and empty.edges.is_empty()
+}
+
+test "only the adjusted costs have to fit an Int, and not the offsets or the totals" {
+  (low, high) = (Int.min_value(), Int.max_value())
+  offsets = Offsets(graph_of(3, [(0, 1, low), (1, 2, low), (0, 1, -1), (1, 2, -1)]))
+  adjusted = offsets.adjusted_graph()
+  expect edges_of(adjusted) == [(0, 1, 0), (1, 2, 0), (0, 1, high), (1, 2, high)]
+  expect adjusted.walk(0, [2, 3]) is some(walk) and offsets.original_cost(0, 2, walk.cost) == -2
+}
+
+test "the first adjusted cost that's too large for an Int is refused" {
+  high = Int.max_value()
+  offsets = Offsets(graph_of(3, [(0, 1, -1), (0, 1, high), (0, 2, -9), (0, 2, high)]))
+  refusal = CostTooLarge { id: 1, cost: i128(high) + 1 }
+  expect offsets.adjusted_graph() fails refusal
+  expect "{refusal}"
+    == "edge 1 has an adjusted cost of 9223372036854775808, which doesn't fit an Int"
+  expect offsets.adjusted_cost(3) == i128(high) + 9
 }
 
 // Returns a graph's offsets, if it has any, once they've been checked against the textbook's
