@@ -182,3 +182,57 @@ test "extreme costs get the textbook's offsets" (edges: ExtremeEdges) {
 test "steep graphs get the textbook's offsets" (seed: u64) {
   _ = checked_offsets(steep_graph(seed))
 }
+
+// Works out each adjusted cost from the textbook's search, and expects a graph of just those, or a
+// refusal of the first that's too large.
+fn expect_adjusted_graph(graph: Graph) {
+  offsets = Offsets(graph) catch _ { return }
+  lowest = plain_labels(graph, List.filled_by(graph.node_count, node => Int(node)))
+  var expected = List<(Int, Int, Int)>()
+  for id, edge in graph.edges {
+    (:finite(leaving), :finite(entering)) =
+      (lowest[edge.from], lowest[edge.to]) else panic("a graph with offsets has no negative loop")
+    cost = edge.cost + leaving - entering
+    if cost >= 1 << 63 {
+      expect offsets.adjusted_graph() fails CostTooLarge { id, cost }
+      return
+    }
+
+    expected.push((edge.from, edge.to, Int(cost)))
+  }
+
+  adjusted = offsets.adjusted_graph()
+  expect adjusted.node_count == graph.node_count and edges_of(adjusted) == expected
+  expect edges_of(Offsets(adjusted).adjusted_graph()) == expected
+
+  // Both searches find walks in it that are as good in the first graph as its own are.
+  (paths, adjusted_paths) = (Paths(graph, [0]), Paths(adjusted, [0]))
+  (walks, adjusted_walks) = (LimitedWalks(graph, [0], 3), LimitedWalks(adjusted, [0], 3))
+  for node in 0..graph.node_count {
+    expect_as_good(offsets, adjusted_paths.path_to(node), paths.path_to(node))
+    expect_as_good(offsets, adjusted_walks.walk_to(node), walks.walk_to(node))
+  }
+}
+
+fn expect_as_good(offsets: Offsets, adjusted: Walk?, best: Walk?) {
+  expect (adjusted is none) == (best is none)
+  walk = adjusted else return
+  cost = offsets.original_cost(0, walk.end(), walk.cost)
+  expect offsets.graph.walk(0, walk.edges) == Walk { ..walk, cost } and best?.cost == cost
+}
+
+test "small graphs get the textbook's adjusted graph" (edges: SmallEdges) {
+  expect_adjusted_graph(small_graph(edges))
+}
+
+test "extreme costs get the textbook's adjusted graph, or are refused" (edges: ExtremeEdges) {
+  expect_adjusted_graph(extreme_graph(edges))
+
+  // Most of those have a negative loop, so this tries just the edges that lead forward too.
+  expect_adjusted_graph(extreme_graph(edges.filter(((from, to, _)) => from < to)))
+}
+
+test "larger graphs get the textbook's adjusted graph, or are refused" (seed: u64) {
+  expect_adjusted_graph(winding_graph(seed))
+  expect_adjusted_graph(steep_graph(seed))
+}
