@@ -87,8 +87,25 @@ pub fn Offsets.adjusted_cost(self, id: Int) -> i128 {
 // Makes a graph with the same nodes and edges, in which each edge has its adjusted cost. Fails at
 // the first edge whose adjusted cost doesn't fit an Int.
 pub fn Offsets.adjusted_graph(self) -> Graph fails CostTooLarge {
+  claim never panics
+  claim terminates
+  claim succeeds == @costs_fit_below(@graph.edges.size)
+  claim if succeeds { @adjust_to(result) }
+  claim if succeeds {
+    every edge in result.edges { edge.cost >= 0 }
+  }
+
+  claim if fails refusal {
+    refusal.id < @graph.edges.size
+      and refusal.cost == @exact_cost(refusal.id)
+      and refusal.cost > Int.max_value()
+      and @costs_fit_below(refusal.id)
+  }
+
   var edges = List<Edge>()
   for id, edge in @graph.edges {
+    invariant edges.size == id and every done in 0..id { @adjust_edge_to(done, edges[done]) }
+
     cost = @adjusted_cost(id)
     if cost > Int.max_value() { fail CostTooLarge { id, cost } }
     edges.push(Edge { ..edge, cost: Int(cost) })
@@ -141,6 +158,22 @@ spec fn Offsets.exact_cost(self, id: Int) -> Int {
   edge.cost + @values[edge.from] - @values[edge.to]
 }
 
+// Whether the adjusted cost of every edge with a lower id than this fits an Int.
+pub spec fn Offsets.costs_fit_below(self, end: Int) -> Bool {
+  every id in 0..end { @exact_cost(id) <= Int.max_value() }
+}
+
+// Whether a graph has the same nodes and edges as the offsets' own, at their adjusted costs.
+pub spec fn Offsets.adjust_to(self, adjusted: Graph) -> Bool {
+  adjusted.node_count == @graph.node_count
+    and adjusted.edges.size == @graph.edges.size
+    and every id, edge in adjusted.edges { @adjust_edge_to(id, edge) }
+}
+
+spec fn Offsets.adjust_edge_to(self, id: Int, edge: Edge) -> Bool {
+  @graph.joins(id, edge.from, edge.to) and edge.cost == @exact_cost(id)
+}
+
 // Applying the offsets never changes which of two walks between the same nodes is cheaper, or by
 // how much.
 pub proof fn cheapest_stays_cheapest(offsets: Offsets, a: Walk, b: Walk) {
@@ -161,6 +194,40 @@ pub proof fn every_walk_converts_back(offsets: Offsets, walk: Walk, total: i128)
   claim offsets.original_cost(walk.start(), walk.end(), total) == walk.cost
 
   only_the_ends_count(offsets, walk)
+}
+
+// The same edge ids make a walk in both graphs, through the same nodes, or else in neither.
+pub proof fn walks_carry_over(offsets: Offsets, adjusted: Graph, start: Int, ids: [Size]) {
+  require offsets.adjust_to(adjusted)
+  claim adjusted.walk(start, ids)?.nodes == offsets.graph.walk(start, ids)?.nodes
+}
+
+// The cost of a walk in the adjusted graph turns back into what its edges cost in the first graph.
+pub proof fn adjusted_walks_convert_back(offsets: Offsets, adjusted: Graph, walk: Walk) {
+  require offsets.adjust_to(adjusted), adjusted.has_walk(walk)
+  claim walk.cost == offsets.total(walk.edges)
+  claim offsets.original_cost(walk.start(), walk.end(), walk.cost)
+    == offsets.graph.total(walk.edges)
+
+  total_is_bounded(offsets.graph, walk.edges)
+  spec real = Walk { ..walk, cost: offsets.graph.total(walk.edges) }
+  every_walk_converts_back(offsets, real, walk.cost)
+}
+
+// A walk is cheaper than another with the same ends by just as much in either graph. So whatever
+// finds a cheapest walk in the adjusted graph has found one in the first.
+pub proof fn adjusted_graph_misleads_no_search(
+  offsets: Offsets,
+  adjusted: Graph,
+  a: Walk,
+  b: Walk,
+) {
+  require offsets.adjust_to(adjusted), adjusted.has_walk(a), adjusted.has_walk(b)
+  require a.start() == b.start(), a.end() == b.end()
+  claim offsets.graph.total(a.edges) - offsets.graph.total(b.edges) == a.cost - b.cost
+
+  adjusted_walks_convert_back(offsets, adjusted, a)
+  adjusted_walks_convert_back(offsets, adjusted, b)
 }
 
 // A graph that has offsets has no negative loop anywhere.
