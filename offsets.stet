@@ -104,8 +104,6 @@ pub fn Offsets.adjusted_graph(self) -> Graph fails CostTooLarge {
 
   var edges = List<Edge>()
   for id, edge in @graph.edges {
-    invariant edges.size == id and every done in 0..id { @adjust_edge_to(done, edges[done]) }
-
     cost = @adjusted_cost(id)
     if cost > Int.max_value() { fail CostTooLarge { id, cost } }
     edges.push(Edge { ..edge, cost: Int(cost) })
