@@ -37,6 +37,36 @@ no offsets exist, since a loop through node 3 costs -1
 
 Without the last edge, the last line is `edge 1 now costs 0`. demo/main.stet is a longer example, which plans routes for an electric truck.
 
+## The adjusted graph
+`offsets.adjusted_graph()` makes an ordinary graph with the same nodes and edges, at their adjusted costs. Hand its `edges` to a route finder that can't take a negative cost, or search it here. The first graph's offsets turn a walk's cost back into the real one:
+
+```stet
+import local/bellman { Edge, Graph, Offsets, Paths }
+
+fn main() {
+  graph = Graph(3, [
+    Edge { from: 0, to: 1, cost: 6 },
+    Edge { from: 0, to: 2, cost: 9 },
+    Edge { from: 2, to: 1, cost: -5 },
+  ])
+
+  offsets = Offsets(graph)
+  adjusted = offsets.adjusted_graph()
+  if Paths(adjusted, [0]).path_to(1) is some(path) {
+    real_cost = offsets.original_cost(path.start(), path.end(), path.cost)
+    Console.print("{path.nodes} costs {path.cost} when adjusted, and really {real_cost}")
+  }
+}
+```
+
+```text
+[0, 2, 1] costs 9 when adjusted, and really 4
+```
+
+Search it from one start at a time. The offsets shift a walk's cost by an amount that depends on its two ends, so with several starts, or several goals, the cheapest in the adjusted graph may not really be the cheapest.
+
+An edge's cost is an Int, and an adjusted cost can be too large for one. The call then fails with `CostTooLarge`, and `adjusted_cost` still gives every cost exactly.
+
 ## A best round trip
 To find the best round trip of at most so many edges, search from just one start, and ask about that same node. Here a trader holds currency 0, and will make five trades at most:
 
@@ -80,6 +110,7 @@ Nodes are numbered from 0, and an edge's id is its position in your list. Parall
 | `Offsets(graph)` | Finds the offsets. If there's a negative loop anywhere in the graph, fails with `NoOffsets`, whose `cycle` is one. |
 | `offsets.at(node)` | Returns a node's offset. |
 | `offsets.adjusted_cost(id)` | Returns an edge's `cost + at(from) - at(to)`. |
+| `offsets.adjusted_graph()` | Makes a `Graph` with the same nodes, and the same edges in the same order, each at its adjusted cost. Fails with `CostTooLarge`, which holds the edge's `id` and adjusted `cost`, at the first that doesn't fit an Int. |
 | `offsets.original_cost(from, to, total)` | Turns a path's total of adjusted costs back into its real cost. It requires that the answer, `total - at(from) + at(to)`, fits an i128, as it does for any real path. |
 | `LimitedWalks(graph, starts, limit)` | Searches the walks of at most `limit` edges, which may repeat nodes and edges. Fails with `NoSuchNode` for a bad start, or else with `BadLimit`, which holds the `limit`, if that isn't from 0 to 1,000,000. |
 | `walks.label(node)` | Returns `:within(cost)`, `:too_far(edge_count)` with the fewest edges that a walk there needs, or `:unreachable`. |
@@ -91,6 +122,8 @@ Asking a `Paths`, an `Offsets` or a `LimitedWalks` about a node or an edge that 
 
 ## Speed
 With a million nodes and five million random edges, making the graph took 0.7 s and a search 1.6 s. A grid of a million nodes took 0.3 s to search. test/large.stet times these shapes and others, and at that size it needed 550 MB. Finding offsets is one search, and reading a path or a loop takes time in proportion to its length.
+
+The adjusted graph is made afresh by each call of `adjusted_graph`, in time in proportion to the nodes and edges. A chain of a million nodes took 0.07 s, and 200,000 nodes with a million random edges took 0.13 s. test/adjusted.stet times these.
 
 A search with no limit takes linear time if the graph has no loops. It's slower if even one edge leads back, as a deadline does in a schedule, and by how much depends on the order of the nodes and edges. Two random schedules of a million nodes, with one deadline each, took 5 s and 57 s.
 
@@ -113,6 +146,8 @@ Beyond a few passes over the graph, `LimitedWalks` takes at worst the limit time
 - Offsets are returned only if the graph has no negative loop, and refused only with a real one. No adjusted cost is negative.
 - A node's offset is the lowest cost of a walk to it from any node. It's never positive, and it's 0 if no cost is negative.
 - Applying the offsets leaves the difference between any two walks with the same ends as it was, so the cheapest stays the cheapest. `original_cost` accepts any walk's total, and gives back its real cost.
+- The adjusted graph has the same number of nodes, and the same edges in the same order, each at its adjusted cost. It's refused exactly when one of those costs doesn't fit an Int, and `CostTooLarge` then holds the first such edge and its cost.
+- A list of edges makes a walk in both graphs, through the same nodes, or in neither. `original_cost` turns a walk's cost in the adjusted graph into what its edges cost in the first, and two walks with the same ends differ by as much in either graph.
 - `LimitedWalks` fails exactly when a start doesn't exist or the limit isn't from 0 to 1,000,000. A bad start comes first, and each error holds what was wrong.
 - For a search's limit and every smaller one, a node is within it exactly when a walk from a start gets there in that many edges or fewer. The walk that's returned is such a walk, at the label's cost. None within the limit costs less, and none that costs the same has fewer edges.
 - A node that's too far needs exactly the edges that its label says, and they're more than the limit. No walk gets to an unreachable one.
@@ -122,12 +157,15 @@ Beyond a few passes over the graph, `LimitedWalks` takes at worst the limit time
 
 **Where the proofs stop.** They assume Stet's standard library, and that memory doesn't run out. They don't say how much time or memory a call takes. The search takes the graph's strongly connected components in order, and sweeps through a slow one in an order that follows its edges. It's only proved that every node is in a component, since the orders don't affect whether an answer is right.
 
+Asking for the adjusted graph can't change your graph or its offsets, since the compiler only lets the call read them.
+
 **Checked on every call.** `Paths` and `Offsets` check the search's findings in one more pass over the graph. It's proved that this check always passes, and that findings which pass it are right.
 
 **Only tested.**
 - That a smaller limit gets the very same walk as a fresh search, where several tie in both cost and length.
 - That a generous limit takes no time by itself. test/limits.stet fails if a search of up to a million nodes, with a limit of a million, takes over 10 s. Memory was only measured.
+- That the adjusted graph is quick to make. test/adjusted.stet fails if one with about a million edges takes over 10 s.
 - That a graph with no loops takes linear time. For eighteen kinds of such graph, both as they are and with four kinds of deadline, test/linear.stet fails if one of 32,000 nodes takes over 24 times as long as 128 of 250 nodes. That catches quadratic time, but wouldn't catch a small slowdown, and other graphs with a deadline can be quadratic. The other times under Speed were only measured.
 - That the components are the right ones, and that they and a sweep's nodes are in order.
 
-The tests also compare labels and offsets with a textbook Bellman-Ford on generated graphs, some of which have costs near the ends of an Int. Labels are compared on graphs of up to 500 nodes, and on every graph of three nodes with costs of -1 and 1 and no parallel edges. The check is given thirteen kinds of false findings. Labels, walks and trade-offs under limits of up to 15 are compared with a table of the lowest cost for each exact number of edges, on graphs of up to 60 nodes.
+The tests also compare labels, offsets and adjusted graphs with a textbook Bellman-Ford on generated graphs, some of which have costs near the ends of an Int. Labels are compared on graphs of up to 500 nodes, and on every graph of three nodes with costs of -1 and 1 and no parallel edges. The check is given thirteen kinds of false findings. Labels, walks and trade-offs under limits of up to 15 are compared with a table of the lowest cost for each exact number of edges, on graphs of up to 60 nodes.
