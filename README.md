@@ -102,7 +102,7 @@ Nodes are numbered from 0, and an edge's id is its position in your list. Parall
 | Call | What it does |
 |-|-|
 | `Graph(node_count, edges)` | Makes a graph, which you can search many times. Fails with `NoSuchNode` if an edge names a node that it doesn't have. |
-| `graph.walk(start, ids)` | Follows your own list of edges, and returns that `Walk`, or none if they don't join up or don't exist. |
+| `graph.walk(start, ids)` | Follows your own list of edges, and returns that `Walk`, or none if they don't join up or don't exist. An id is a Size, so it can't be negative. |
 | `Paths(graph, starts)` | Searches from all of the starts at once. Fails with `NoSuchNode` for a bad start. |
 | `paths.label(node)` | Returns `:unreachable`, `:finite(cost)` or `:unbounded`. |
 | `paths.path_to(node)` | Returns a cheapest `Walk` from a start, or none if the node isn't finite. |
@@ -118,7 +118,7 @@ Nodes are numbered from 0, and an edge's id is its position in your list. Parall
 | `walks.label_within(node, limit)`, `walks.walk_within(node, limit)` | Return what a fresh search with a smaller limit would, without searching again. |
 | `walks.trade_off(node)` | Returns a list of `(edge_count, cost)`, for the first limit that reaches the node and each later one at which its cost falls. It's empty if the node isn't within the limit. |
 
-Asking a `Paths`, an `Offsets` or a `LimitedWalks` about a node or an edge that doesn't exist panics, as a bad index does. So does asking with a limit below 0 or above the search's own, which is `walks.limit`. `graph.has_node(node)` tests a node first.
+Asking a `Paths`, an `Offsets` or a `LimitedWalks` about a node or an edge that doesn't exist panics, as a bad index does. So does asking with a limit below 0 or above the search's own, which is `walks.limit`. `graph.has_node(node)` tests a node first. A negative node count, or a negative id for `graph.walk`, panics too.
 
 ## Speed
 With a million nodes and five million random edges, making the graph took 0.7 s and a search 1.6 s. A grid of a million nodes took 0.3 s to search. test/large.stet times these shapes and others, and at that size it needed 550 MB. Finding offsets is one search, and reading a path or a loop takes time in proportion to its length.
@@ -130,42 +130,59 @@ A search with no limit takes linear time if the graph has no loops. It's slower 
 The worst case is Bellman-Ford's, nodes times edges. It's met when many nodes all lead to each other, and the cheapest paths have far more edges than the most direct ones. That can happen with no negative cost, and with just one edge that leads back. slow/worst_case.stet builds two such graphs, and with 32,000 nodes and 192,000 edges each took 13 s. `Paths` and `Offsets` can't be given a limit on their work, so mind this if strangers supply the graph.
 
 ### With a limit on edges
-Beyond a few passes over the graph, `LimitedWalks` takes at worst the limit times the edges. Each time that one more edge lowers a node's cost, it keeps 40 bytes and scans that node's edges. It stops once no cost falls, so a generous limit costs nothing by itself. With a limit of 1,000,000, a chain of a million nodes took 0.2 s, and 200,000 nodes with a million random edges took 0.8 s. test/limits.stet times these. Reading a label is a binary search of the node's trade-off, and reading a walk is one for each edge.
+Beyond a few passes over the graph, `LimitedWalks` takes at worst the limit times the edges. Each time that one more edge lowers a node's cost, it takes 40 to 60 bytes and scans that node's edges. It stops once no cost falls, so the part of a limit that no walk needs is free. With a limit of 1,000,000, a chain of a million nodes took 0.2 s, and 200,000 nodes with a million random edges took 0.8 s. test/limits.stet times these. Reading a label is a binary search of the node's trade-off, and reading a walk is one for each edge.
 
-**If a negative loop is in reach, a large limit is costly.** Costs behind the loop never stop falling, so the search runs all the way to the limit. Time can then be the limit times the edges behind the loop, and memory 40 bytes times the limit times the nodes behind it. slow/long_loops.stet has 30 nodes and 870 edges, all of them negative. A limit of 1,000 took 5 ms, and one of 1,000,000 took 11 s and 1.2 GB. A thousand such nodes would need 40 GB, and running out of memory panics. So ask for no more edges than you'd use, or first see whether `Paths` calls any node unbounded. With no such loop, costs stop falling before the limit reaches the number of nodes, though a graph can be built in which most of them fall at every step until then.
+**If a negative loop is in reach, a large limit is costly.** Costs behind the loop never stop falling, so the search runs all the way to the limit. Time can then be the limit times the edges behind the loop, and memory 40 bytes times the limit times the nodes behind it. slow/long_loops.stet has 30 nodes and 870 edges, all of them negative. A limit of 1,000 took 5 ms, and one of 1,000,000 took 11 s and 1.2 GB. A thousand such nodes would need 40 GB, and running out of memory ends the program.
+
+**It can be costly with no loop too.** Costs then stop falling before the limit reaches the number of nodes, but most of them may fall at every step until then. That happens in a long schedule, where each extra edge pays. One of 20,000 tasks and 54,000 edges took 21 s and 9 GB with a limit of 1,000,000, where `Paths` took 4 ms. So ask for no more edges than you'd use, and use `Paths` if you need no limit.
 
 ## What's proved, checked and tested
-**Proved,** for every graph and any costs:
-- Every call in the table ends without a panic, if it's asked about nodes and edges that exist and limits that the search covers, and `original_cost` is within its limit.
+### Proved
+These hold for every graph and any costs. They assume that Stet's standard library is right, and that memory doesn't run out. They say nothing of how much time or memory a call takes.
+
+**All calls**
+- Every call in the table ends without a panic, unless you pass it one of the bad arguments named below the table, or the answer of `original_cost` doesn't fit an i128.
+- The cost of every walk that's returned is the sum of its edges' costs.
 - `Graph` and `Paths` fail exactly when they're given a node that doesn't exist. `NoSuchNode` then names such a node, and the graph's size.
 - `graph.walk` accepts exactly the real walks.
-- A node is unbounded exactly when a loop of negative total lies on a walk from a start to it, and `loop_behind` then returns such a loop and walk.
+
+**The search with no limit**
+- A node is unbounded exactly when a loop of negative total lies on a walk from a start to it. `loop_behind` then returns such a loop and walk.
 - No walk from a start gets to a finite node for less than its cost, and `path_to` returns one at that cost.
 - No walk from a start gets to an unreachable node.
-- The cost of every walk that's returned is the sum of its edges' costs. No path from `path_to`, `lead_in` or `lead_out` visits a node twice, and a `cycle` repeats no node but its first.
-- Offsets are returned only if the graph has no negative loop, and refused only with a real one. No adjusted cost is negative.
-- A node's offset is the lowest cost of a walk to it from any node. It's never positive, and it's 0 if no cost is negative.
-- Applying the offsets leaves the difference between any two walks with the same ends as it was, so the cheapest stays the cheapest. `original_cost` accepts any walk's total, and gives back its real cost.
-- The adjusted graph has the same number of nodes, and the same edges in the same order, each at its adjusted cost. It's refused exactly when one of those costs doesn't fit an Int, and `CostTooLarge` then holds the first such edge and its cost.
-- A list of edges makes a walk in both graphs, through the same nodes, or in neither. `original_cost` turns a walk's cost in the adjusted graph into what its edges cost in the first, and two walks with the same ends differ by as much in either graph.
-- `LimitedWalks` fails exactly when a start doesn't exist or the limit isn't from 0 to 1,000,000. A bad start comes first, and each error holds what was wrong.
-- For a search's limit and every smaller one, a node is within it exactly when a walk from a start gets there in that many edges or fewer. The walk that's returned is such a walk, at the label's cost. None within the limit costs less, and none that costs the same has fewer edges.
-- A node that's too far needs exactly the edges that its label says, and they're more than the limit. No walk gets to an unreachable one.
-- Asking about a smaller limit gets the label that a fresh search would, and a walk of the same cost and length.
-- A trade-off's counts rise and its costs fall. It has each cost that the node has at any limit up to the search's own, with the first limit that gets it, and nothing else.
-- The two searches call the same nodes unreachable. A finite node never costs less under a limit, and costs the same once the limit is at least the number of nodes less one.
+- No path from `path_to`, `lead_in` or `lead_out` visits a node twice, and a `cycle` repeats no node but its first.
 
-**Where the proofs stop.** They assume Stet's standard library, and that memory doesn't run out. They don't say how much time or memory a call takes. The search takes the graph's strongly connected components in order, and sweeps through a slow one in an order that follows its edges. It's only proved that every node is in a component, since the orders don't affect whether an answer is right.
+**Offsets and the adjusted graph**
+- Offsets are refused exactly when the graph has a negative loop, and the error holds one.
+- A node's offset is the lowest cost of a walk to it from any node. It's never positive, and it's 0 if no cost is negative.
+- No adjusted cost is negative.
+- The adjusted graph has the same number of nodes, and the same edges in the same order, each at its adjusted cost.
+- It's refused exactly when one of those costs doesn't fit an Int. `CostTooLarge` then holds the first such edge and its cost.
+- A list of edges makes a walk in both graphs, through the same nodes, or in neither.
+- Two walks with the same start and the same end differ in cost by as much after adjusting as before. So the cheapest between two nodes stays the cheapest.
+- Given any walk's start, end and adjusted cost, `original_cost` returns its real cost.
 
 Asking for the adjusted graph can't change your graph or its offsets, since the compiler only lets the call read them.
 
-**Checked on every call.** `Paths` and `Offsets` check the search's findings in one more pass over the graph. It's proved that this check always passes, and that findings which pass it are right.
+**The search with a limit**
+- `LimitedWalks` fails exactly when a start doesn't exist or the limit isn't from 0 to 1,000,000. A bad start comes first, and each error holds what was wrong.
+- A node is within a limit exactly when a walk from a start gets there in that many edges or fewer.
+- The walk that's returned keeps to the limit, and costs what the label says. None within the limit costs less, and none that costs the same has fewer edges.
+- A node that's too far needs exactly as many edges as its label says, which is more than the limit. No walk from a start gets to an unreachable node.
+- Asking about a smaller limit gets the label that a fresh search would, and a walk of the same cost and length.
+- A trade-off lists each cost that the node has at any limit up to the search's own, with the first limit that gets it, and nothing else. Its counts rise and its costs fall.
+- From the same starts, the two searches call the same nodes unreachable. A finite node never costs less under a limit, and costs the same once the limit is at least the number of nodes less one.
 
-**Only tested.**
-- That a smaller limit gets the very same walk as a fresh search, where several tie in both cost and length.
-- That a generous limit takes no time by itself. test/limits.stet fails if a search of up to a million nodes, with a limit of a million, takes over 10 s. Memory was only measured.
-- That the adjusted graph is quick to make. test/adjusted.stet fails if one with about a million edges takes over 10 s.
-- That a graph with no loops takes linear time. For eighteen kinds of such graph, both as they are and with four kinds of deadline, test/linear.stet fails if one of 32,000 nodes takes over 24 times as long as 128 of 250 nodes. That catches quadratic time, but wouldn't catch a small slowdown, and other graphs with a deadline can be quadratic. The other times under Speed were only measured.
-- That the components are the right ones, and that they and a sweep's nodes are in order.
+### Checked on every call
+`Paths` and `Offsets` check their own answers, in one more pass over the graph. It's proved that this check always passes, and that answers which pass it are right.
 
-The tests also compare labels, offsets and adjusted graphs with a textbook Bellman-Ford on generated graphs, some of which have costs near the ends of an Int. Labels are compared on graphs of up to 500 nodes, and on every graph of three nodes with costs of -1 and 1 and no parallel edges. The check is given thirteen kinds of false findings. Labels, walks and trade-offs under limits of up to 15 are compared with a table of the lowest cost for each exact number of edges, on graphs of up to 60 nodes.
+### Only tested
+- **Ties.** Where several walks tie in both cost and length, a smaller limit gets the very same one as a fresh search.
+- **Speed with a limit.** test/limits.stet searches three graphs of up to a million nodes with a limit of a million, and fails if one takes over 10 s. A much smaller graph can take longer if its costs keep falling, as Speed shows.
+- **Speed of the adjusted graph.** test/adjusted.stet makes two with about a million edges, and fails if either takes over 10 s.
+- **Linear time on a graph with no loops,** for the search with no limit. test/linear.stet tries eighteen kinds of such graph, both as they are and with four kinds of deadline. It fails if one of 32,000 nodes takes over 24 times as long as 128 of 250 nodes. That catches quadratic time, but not a small slowdown, and other graphs with a deadline can be quadratic.
+- **The order in which the search takes nodes.** That affects its speed and its choice among ties, but not whether an answer is right.
+
+Memory, and the other times under Speed, were only measured.
+
+The tests also compare labels, offsets and adjusted graphs with a textbook Bellman-Ford on generated graphs, some of which have costs near the ends of an Int. Labels are compared on graphs of up to 500 nodes, and on every graph of three nodes with costs of -1 and 1 and no parallel edges. The check that runs on every call is given thirteen kinds of false answer, and has to refuse them. Labels, walks and trade-offs under limits of up to 15 are compared with a table of the lowest cost for each exact number of edges, on graphs of up to 60 nodes.
