@@ -12,8 +12,8 @@
 ### Gaps for the owner to decide
 The tickets, README.md or NOTES.md allow each of these, but they could hurt a user. The worst is first.
 
-1. **A generous limit can use up all memory, on an ordinary graph with no loops.** Is that acceptable, or should a caller be able to cap the work and get an error? The costs really do fall that often, so it's within the ticket's rule. But README.md's advice, to see first whether `Paths` calls any node unbounded, doesn't catch it. Both searches below are from node 0, with a limit of 1,000,000:
-   - 20,000 nodes, with the edges (i, i + 1, -1) and (i, i + 2, -1). `LimitedWalks` took 9 s and 5.9 GB, where `Paths` took 3 ms. That's nearer 60 bytes for each fall than the 40 in README.md.
+1. **A generous limit can use up all memory, on an ordinary graph with no loops.** Is that acceptable, or should a caller be able to cap the work and get an error? The costs really do fall that often, so it's within the ticket's rule. README.md advised seeing first whether `Paths` calls any node unbounded, which doesn't catch it, and now warns of this case. Both searches below are from node 0, with a limit of 1,000,000:
+   - 20,000 nodes, with the edges (i, i + 1, -1) and (i, i + 2, -1). `LimitedWalks` took 9 s and 5.9 GB, where `Paths` took 3 ms. That's nearly 60 bytes for each fall.
    - A schedule in which each task leads to the next and to up to two more of the next nine, at random costs from -99 to -1. With 20,000 tasks it took 21 s and 9 GB. With 40,000 the process was killed at 23 GB, with no message, where `Paths` took 6 ms.
 2. **The search with no limit can be a hundred times slower for the order of its input, with no negative cost.** Take a two-way grid of 700 by 700 nodes, searched from a corner. Steps along a row cost 1. Steps between rows cost 2,000, but for one at alternate ends that costs 1, so the cheap route winds like a mountain road. `Paths` took 0.5 s with the nodes and edges in row order, and 46 s with both shuffled. NOTES.md accepts Bellman-Ford's worst case. But an adjusted graph is searched the same way, so having no negative costs doesn't spare it.
 3. **Searching the adjusted graph from several starts can give a path that isn't the cheapest.** With the one edge (0, 1, -4) and starts 0 and 1, it reaches node 1 by staying put, at a real cost of 0, where the first graph gives -4. README.md warns of it, but the call can't.
