@@ -1,7 +1,7 @@
 # Notes
 
 ## Open questions
-- **Is it all right to refuse the adjusted graph when an adjusted cost doesn't fit an Int?** The ticket asks for an ordinary graph whose edges cost just what the offsets report. But an ordinary edge's cost is an Int, and an adjusted cost can be larger: with the edges (0, 1, -1) and (0, 1, 2^63 - 1), the second is adjusted to 2^63. Wrapping or capping it would break rules 4 and 6, so for now just those graphs are refused. The alternative is a wider cost in every `Edge`, which would change the type that callers read today and make every graph larger.
+None.
 
 ## Rules that must always hold
 1. A node is called unbounded only when a loop of negative total lies on a walk from a start to it, and I can have that loop.
@@ -25,7 +25,7 @@
 - A node's offset is the lowest cost of a walk to it from any node, so it's never positive, and all offsets are 0 if no cost is negative.
 - Any negative loop rules out offsets, whether or not a start reaches it.
 - The adjusted graph is an ordinary graph, with the same nodes and the same edges in the same order, each at its adjusted cost. It's only made when I ask for it, in time in proportion to the nodes and edges.
-- The adjusted graph is refused only if an adjusted cost is too large for an Int. The error holds the first such edge's number and its exact adjusted cost, and the offsets still answer everything else.
+- An edge's cost is an Int in every graph, so the adjusted graph is refused exactly when an adjusted cost is too large for one. The error holds the first such edge's number and its exact adjusted cost, and the offsets still answer everything else.
 - Bellman-Ford's worst case, nodes times edges, is acceptable for the search with no limit, so long as README.md documents it.
 - A limit on edges is from 0 to 1,000,000. Any other is refused with an error that holds it, but a bad start is refused first.
 - Under a limit, a walk may repeat nodes and edges, and each use of an edge counts toward the limit and the cost.
