@@ -21,6 +21,21 @@ test "there's no walk across a gap, along a missing edge or from a missing node"
   expect graph.walk(each(-1, 2), []) is none
 }
 
+fn read_id(text: Str) -> Int { text.to_int() else panic("an id is a whole number") }
+
+test "a number that names no edge gives no walk, even if it's negative" {
+  graph = graph_of(2, [(0, 1, 3)])
+  id = read_id(each("-1", "-9223372036854775808", "1"))
+  expect graph.walk(0, [id]) is none and graph.walk(0, [0, id]) is none
+}
+
+test "a walk's own edges can be followed again" {
+  graph = graph_of(2, [(0, 1, 3)])
+  expect graph.walk(0, [read_id("0")]) is some(walk)
+    and walk.cost == 3
+    and graph.walk(0, walk.edges) == walk
+}
+
 test "a walk's cost may be too large for an Int" {
   cost = each(Int.min_value(), Int.max_value())
   expect graph_of(1, [(0, 0, cost)]).walk(0, [0, 0, 0])?.cost == 3 * i128(cost)
