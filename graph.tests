@@ -29,6 +29,23 @@ test "a number that names no edge gives no walk, even if it's negative" {
   expect graph.walk(0, [id]) is none and graph.walk(0, [0, id]) is none
 }
 
+test "any whole numbers give a walk exactly when they all name edges" (ids: List<Int>, at: u8) {
+  // Any list of these edges joins up.
+  graph = graph_of(1, [(0, 0, 5), (0, 0, -7)])
+  expect (graph.walk(0, ids) is not none) == ids.all(id => id is 0 | 1)
+
+  // One bad number spoils a good list, wherever it is.
+  for id in ids {
+    var mixed: List<Int> = [0, 1, 1]
+    mixed.insert(at % 4, id)
+    expect graph.walk(0, mixed)?.cost == match id {
+      0 => -4
+      1 => -16
+      else => none
+    }
+  }
+}
+
 test "a walk's own edges can be followed again" {
   graph = graph_of(2, [(0, 1, 3)])
   expect graph.walk(0, [read_id("0")]) is some(walk)
