@@ -15,6 +15,7 @@ None.
 9. The two searches never contradict each other. They call the same nodes unreachable, and a finite node never costs less under a limit, and costs the same once the limit is at least the number of nodes less one.
 10. The edge numbers of a walk in a graph or in its adjusted graph make a walk in the other, through the same nodes.
 11. Asking for the adjusted graph changes neither my own graph nor its offsets.
+12. Following a list of edge numbers gives me that walk or no walk, and never stops my program.
 
 ## Other rules
 - Beginning at a start costs 0, but a start's label is lower if a walk from another start gets there for less, and, with no limit on edges, is unbounded if a negative loop leads to it.

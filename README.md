@@ -102,7 +102,7 @@ Nodes are numbered from 0, and an edge's id is its position in your list. Parall
 | Call | What it does |
 |-|-|
 | `Graph(node_count, edges)` | Makes a graph, which you can search many times. Fails with `NoSuchNode` if an edge names a node that it doesn't have. |
-| `graph.walk(start, ids)` | Follows your own list of edges, and returns that `Walk`, or none if they don't join up or don't exist. An id is a Size, so it can't be negative. |
+| `graph.walk(start, ids)` | Follows your own list of edges, and returns that `Walk`, or none if they don't join up or don't exist. An id may be any Int. |
 | `Paths(graph, starts)` | Searches from all of the starts at once. Fails with `NoSuchNode` for a bad start. |
 | `paths.label(node)` | Returns `:unreachable`, `:finite(cost)` or `:unbounded`. |
 | `paths.path_to(node)` | Returns a cheapest `Walk` from a start, or none if the node isn't finite. |
@@ -118,7 +118,7 @@ Nodes are numbered from 0, and an edge's id is its position in your list. Parall
 | `walks.label_within(node, limit)`, `walks.walk_within(node, limit)` | Return what a fresh search with a smaller limit would, without searching again. |
 | `walks.trade_off(node)` | Returns a list of `(edge_count, cost)`, for the first limit that reaches the node and each later one at which its cost falls. It's empty if the node isn't within the limit. |
 
-Asking a `Paths`, an `Offsets` or a `LimitedWalks` about a node or an edge that doesn't exist panics, as a bad index does. So does asking with a limit below 0 or above the search's own, which is `walks.limit`. `graph.has_node(node)` tests a node first. A negative node count, or a negative id for `graph.walk`, panics too.
+Asking a `Paths`, an `Offsets` or a `LimitedWalks` about a node or an edge that doesn't exist panics, as a bad index does. So does asking with a limit below 0 or above the search's own, which is `walks.limit`. `graph.has_node(node)` tests a node first. A negative node count panics too.
 
 ## Speed
 With a million nodes and five million random edges, making the graph took 0.7 s and a search 1.6 s. A grid of a million nodes took 0.3 s to search. test/large.stet times these shapes and others, and at that size it needed 550 MB. Finding offsets is one search, and reading a path or a loop takes time in proportion to its length.

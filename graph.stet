@@ -77,7 +77,7 @@ internal fn Graph.exits_of(self, node: Size) -> [Exit] {
 
 // Follows the edges with these ids from a node, and adds up their costs. Returns none if the node
 // or an edge doesn't exist, or if an edge doesn't begin where the walk has got to.
-pub fn Graph.walk(self, start: Int, edges: [Size]) -> Walk? {
+pub fn Graph.walk(self, start: Int, edges: [Int]) -> Walk? {
   claim never panics
   claim terminates
   claim if @can_follow(start, edges) { result is not none }
@@ -92,13 +92,15 @@ pub fn Graph.walk(self, start: Int, edges: [Size]) -> Walk? {
   if not @has_node(start) { return none }
   var nodes: List<Size> = [start], cost: i128 = 0
   for step, id in edges {
+    invariant every i in 0..step { 0 <= edges[i] < @edges.size }
+
     edge = try @edges.get(id)
     if edge.from != nodes[step] { return none }
     nodes.push(edge.to)
     cost += edge.cost
   }
 
-  Walk { nodes, edges, cost }
+  Walk { nodes, edges: edges.map(id => Size(id)), cost }
 }
 
 // The package's claims are written in terms of these definitions.
@@ -129,8 +131,8 @@ pub spec fn Graph.has_negative_loop(self, walk: Walk) -> Bool {
 }
 
 // Whether each of these edges begins where the one before it ends.
-pub spec fn Graph.can_follow(self, start: Int, ids: [Size]) -> Bool {
-  @has_node(start) and (every id in ids { id < @edges.size }) and every i, id in ids {
+pub spec fn Graph.can_follow(self, start: Int, ids: [Int]) -> Bool {
+  @has_node(start) and (every id in ids { 0 <= id < @edges.size }) and every i, id in ids {
     @edges[id].from == if i == 0 { start } else { @edges[ids[i - 1]].to }
   }
 }
