@@ -12,7 +12,7 @@ stet new . tool empty
 stet add "$package" local/bellman
 
 cat > src/main.stet <<'END'
-import local/bellman { Graph, LimitedWalks, Offsets, Paths }
+import local/bellman { Edge, Graph, LimitedWalks, Offsets, Paths }
 
 fn can_search(graph: Graph) -> Bool {
   claim never panics
@@ -38,9 +38,55 @@ fn can_search_with_limit(graph: Graph) -> Bool {
   true
 }
 
+// These make every other call in README.md's table, but `original_cost`, which can panic.
+fn can_follow(node_count: Size, take edges: List<Edge>, start: Int, ids: [Int]) -> Bool {
+  claim never panics
+  claim terminates
+
+  Graph(node_count, edges).walk(start, ids) is not none
+}
+
+fn read_paths(graph: Graph, starts: [Int], node: Int) {
+  claim never panics
+  claim terminates
+
+  paths = Paths(graph, starts)
+  if not graph.has_node(node) { return }
+  _ = paths.label(node)
+  _ = paths.path_to(node)
+  _ = paths.loop_behind(node)
+}
+
+fn read_offsets(graph: Graph, node: Int, id: Int) {
+  claim never panics
+  claim terminates
+
+  offsets = Offsets(graph)
+  if graph.has_node(node) { _ = offsets.at(node) }
+  if 0 <= id < graph.edges.size { _ = offsets.adjusted_cost(id) }
+  _ = offsets.adjusted_graph()
+}
+
+fn read_walks(graph: Graph, starts: [Int], limit: Int, node: Int, smaller: Int) {
+  claim never panics
+  claim terminates
+
+  walks = LimitedWalks(graph, starts, limit)
+  if not (graph.has_node(node) and 0 <= smaller <= limit) { return }
+  _ = walks.label(node)
+  _ = walks.walk_to(node)
+  _ = walks.label_within(node, smaller)
+  _ = walks.walk_within(node, smaller)
+  _ = walks.trade_off(node)
+}
+
 fn main() {
   graph = Graph(1, [])
   Console.print("{can_search(graph)} {has_offsets(graph)} {can_search_with_limit(graph)}")
+  Console.print("{can_follow(1, [], 0, [-1])}")
+  read_paths(graph, [0], 0)
+  read_offsets(graph, 0, 0)
+  read_walks(graph, [0], 5, 0, 3)
 }
 END
 
