@@ -141,7 +141,7 @@ Beyond a few passes over the graph, `LimitedWalks` takes at worst the limit time
 These hold for every graph and any costs. They assume that Stet's standard library is right, and that memory doesn't run out. They say nothing of how much time or memory a call takes.
 
 **All calls**
-- Every call in the table ends without a panic, unless you pass it one of the bad arguments named below the table, or the answer of `original_cost` doesn't fit an i128.
+- Every call in the table ends without a panic, unless you pass it one of the bad arguments named below the table, or the answer of `original_cost` doesn't fit an i128. Your own functions can claim `never panics` and `terminates` over these calls, without trusting the package. test/importer.sh proves that from a separate project, for all but `original_cost`.
 - The cost of every walk that's returned is the sum of its edges' costs.
 - `Graph` and `Paths` fail exactly when they're given a node that doesn't exist. `NoSuchNode` then names such a node, and the graph's size.
 - `graph.walk` accepts exactly the real walks.

@@ -62,6 +62,7 @@ pub fn Preorder.cut_off(edit self, node: Size) {
   claim never panics
   claim terminates
   claim @has_only_lost_nodes(before), not @holds(node)
+  claim if not before.holds(node) { identical(self, before) }
 
   // Any other node goes exactly if its parent does.
   claim every other in 0..@node_count() {

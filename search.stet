@@ -111,7 +111,7 @@ fn Search.settle(edit self, graph: Graph, members: [Size]) {
     if @tree.has(node) { @enqueue(node) }
   }
 
-  work_per_sweep = rounds_per_sweep * members.sum(node => i128(work_to_scan(graph, node)))
+  work_per_sweep = rounds_per_sweep * work_to_scan_all(graph, members)
   var work: i128 = 0
   while @queue.pop_front() is some(node) {
     invariant @is_on_track(graph, none)
@@ -130,6 +130,18 @@ fn Search.settle(edit self, graph: Graph, members: [Size]) {
 
 // Edges count as well as nodes, since one node may have most of them.
 fn work_to_scan(graph: Graph, node: Size) -> Int { 1 + graph.exits_of(node).size }
+
+// This isn't a `sum`, since an importer's proof would then need `work_to_scan` to return for any
+// number at all, and not just for the graph's nodes.
+fn work_to_scan_all(graph: Graph, nodes: [Size]) -> i128 {
+  proved require every node in nodes { graph.has_node(node) }
+  claim never panics
+  claim 0 <= result <= nodes.size * (1 << 57)
+
+  var work: i128 = 0
+  for node in nodes { work += work_to_scan(graph, node) }
+  work
+}
 
 // Scans the waiting nodes out of turn, so that a saving travels the whole length of any path that
 // follows this order. They keep their places in the queue.
