@@ -16,6 +16,7 @@ None.
 10. The edge numbers of a walk in a graph or in its adjusted graph make a walk in the other, through the same nodes.
 11. Asking for the adjusted graph changes neither my own graph nor its offsets.
 12. Following a list of edge numbers gives me that walk or no walk, and never stops my program.
+13. The order of my edges and the numbering of my nodes never change a node's label.
 
 ## Other rules
 - Beginning at a start costs 0, but a start's label is lower if a walk from another start gets there for less, and, with no limit on edges, is unbounded if a negative loop leads to it.
@@ -27,7 +28,7 @@ None.
 - Any negative loop rules out offsets, whether or not a start reaches it.
 - The adjusted graph is an ordinary graph, with the same nodes and the same edges in the same order, each at its adjusted cost. It's only made when I ask for it, in time in proportion to the nodes and edges.
 - An edge's cost is an Int in every graph, so the adjusted graph is refused exactly when an adjusted cost is too large for one. The error holds the first such edge's number and its exact adjusted cost, and the offsets still answer everything else.
-- Bellman-Ford's worst case, nodes times edges, is acceptable for the search with no limit, so long as README.md documents it.
+- When no cost is negative, the search with no limit takes time in proportion to the nodes and edges, times a logarithm at most, in any order. Bellman-Ford's worst case, nodes times edges, is acceptable only when some cost is negative, and so long as README.md documents it.
 - A limit on edges is from 0 to 1,000,000. Any other is refused with an error that holds it, but a bad start is refused first.
 - Under a limit, a walk may repeat nodes and edges, and each use of an edge counts toward the limit and the cost.
 - Under a limit, a node is within it, too far or unreachable, and never unbounded. Too far gives the fewest edges that a walk from a start needs.

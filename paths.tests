@@ -39,6 +39,16 @@ test "costs are exact beyond the range of an Int" {
   expect paths.label(3) == :finite(3 * i128(cost)) and paths.path_to(3)?.cost == 3 * i128(cost)
 }
 
+test "with no negative cost, free loops, repeated starts and huge totals are still right" {
+  high = Int.max_value()
+  graph =
+    graph_of(7, [(0, 1, 0), (1, 0, 0), (1, 2, 7), (3, 2, 4), (2, 2, 0), (2, 4, high), (4, 5, high)])
+  paths = Paths(graph, [0, 3, 3])
+  costs: List<i128> = [0, 0, 4, 0, (1 << 63) + 3, (1 << 64) + 2]
+  for node, cost in costs { expect paths.label(node) == :finite(cost) }
+  expect paths.path_to(5)?.edges == [3, 5, 6] and paths.label(6) is :unreachable
+}
+
 test "a loop of the most extreme costs is negative by just one" {
   paths = Paths(graph_of(2, [(0, 1, Int.max_value()), (1, 0, Int.min_value())]), [0])
   expect paths.loop_behind(1)?.cycle.cost == -1

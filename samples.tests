@@ -107,3 +107,25 @@ pub fn winding_graph(seed: u64) -> Graph {
 
   Graph(node_count, edges)
 }
+
+// A cheap chain, with costlier edges that jump ahead and some that lead back. No cost is negative,
+// and many are 0. The queue alone is slow to settle these, and half have totals too large for an
+// Int.
+pub fn toll_graph(seed: u64) -> Graph {
+  var rng = random.new(seed), edges = List<Edge>()
+  (last, unit) = (rng.between(100, 200), if rng.below(2) == 0 { 1 } else { 1 << 53 })
+  for from in 0..last {
+    for _ in 0..4 {
+      to = rng.between(from + 1, last)
+      edges.push(Edge { from, to, cost: unit * (3 * (to - from) - 1) })
+    }
+
+    edges.push(Edge { from, to: from + 1, cost: unit * rng.below(2) })
+    if rng.below(150) != 0 {
+      edges.push(Edge { from: from + 1, to: from, cost: rng.below(2) })
+    }
+  }
+
+  edges.push(Edge { from: last + 1, to: 0, cost: if unit == 1 { 0 } else { Int.max_value() } })
+  Graph(last + 2, edges)
+}

@@ -1,8 +1,10 @@
+import random
 import ./findings { Label }
+import ./graph { Edge }
 import ./model { plain_labels }
 import ./samples {
   ExtremeEdges, SmallEdges, SmallNode, extreme_graph, graph_of, schedule_graph, small_graph,
-  sprawling_graph, steep_graph, winding_graph,
+  sprawling_graph, steep_graph, toll_graph, winding_graph,
 }
 
 fn labels(graph: Graph, starts: [Int]) -> List<Label> {
@@ -74,6 +76,30 @@ test "schedules with deadlines get the textbook's labels" (seed: u64) {
   set_time_limit(120s)
   graph = schedule_graph(seed)
   expect labels(graph, [0]) == plain_labels(graph, [0])
+}
+
+test "graphs with no negative cost get the textbook's labels" (seed: u64) {
+  set_time_limit(120s)
+  graph = toll_graph(seed)
+  last = graph.node_count - 1
+  expect labels(graph, [last]) == plain_labels(graph, [last])
+  expect labels(graph, [0, last - 9]) == plain_labels(graph, [0, last - 9])
+}
+
+test "the order of the edges and the numbering of the nodes change no label" (seed: u64) {
+  set_time_limit(120s)
+  var rng = random.new(seed)
+  for graph in [toll_graph(seed), schedule_graph(seed), steep_graph(seed), winding_graph(seed)] {
+    var numbers = List.filled_by(graph.node_count, node => Int(node))
+    rng.shuffle(edit numbers)
+    var edges = graph.edges.map(edge => {
+      Edge { ..edge, from: numbers[edge.from], to: numbers[edge.to] }
+    })
+
+    rng.shuffle(edit edges)
+    shuffled = labels(Graph(graph.node_count, edges), [numbers[0]])
+    expect numbers.map(number => shuffled[number]) == labels(graph, [0])
+  }
 }
 
 test "every graph of three nodes, with costs of -1 and 1, gets the textbook's labels" {
