@@ -125,9 +125,11 @@ With a million nodes and five million random edges, making the graph took 0.7 s 
 
 The adjusted graph is made afresh by each call of `adjusted_graph`, in time in proportion to the nodes and edges. A chain of a million nodes took 0.07 s, and 200,000 nodes with a million random edges took 0.13 s. test/adjusted.stet times these.
 
-A search with no limit takes linear time if the graph has no loops. It's slower if even one edge leads back, as a deadline does in a schedule, and by how much depends on the order of the nodes and edges. Two random schedules of a million nodes, with one deadline each, took 5 s and 57 s.
+**If no cost is negative,** as in every adjusted graph, a search with no limit takes time in proportion to the nodes and edges, times a logarithm at most, whatever their order. Where a few rounds of Bellman-Ford don't settle it, Dijkstra's algorithm does.
 
-The worst case is Bellman-Ford's, nodes times edges. It's met when many nodes all lead to each other, and the cheapest paths have far more edges than the most direct ones. That can happen with no negative cost, and with just one edge that leads back. slow/worst_case.stet builds two such graphs, and with 32,000 nodes and 192,000 edges each took 13 s. `Paths` and `Offsets` can't be given a limit on their work, so mind this if strangers supply the graph.
+**If some cost is negative,** it takes linear time if the graph has no loops. It's slower if even one edge leads back, as a deadline does in a schedule, and by how much depends on the order of the nodes and edges. Two random schedules of a million nodes, with one deadline each, took 5 s and 57 s.
+
+The worst case is Bellman-Ford's, nodes times edges. It's met when many nodes all lead to each other, and the cheapest paths have far more edges than the most direct ones. That can happen with just one negative cost, and just one edge that leads back. slow/worst_case.stet builds two such graphs, and with 32,000 nodes and 192,000 edges each took 13 s. `Paths` and `Offsets` can't be given a limit on their work, so mind this if strangers supply the graph.
 
 ### With a limit on edges
 Beyond a few passes over the graph, `LimitedWalks` takes at worst the limit times the edges. Each time that one more edge lowers a node's cost, it takes 40 to 60 bytes and scans that node's edges. It stops once no cost falls, so the part of a limit that no walk needs is free. With a limit of 1,000,000, a chain of a million nodes took 0.2 s, and 200,000 nodes with a million random edges took 0.8 s. test/limits.stet times these. Reading a label is a binary search of the node's trade-off, and reading a walk is one for each edge.
@@ -181,8 +183,9 @@ Asking for the adjusted graph can't change your graph or its offsets, since the 
 - **Speed with a limit.** test/limits.stet searches three graphs of up to a million nodes with a limit of a million, and fails if one takes over 10 s. A much smaller graph can take longer if its costs keep falling, as Speed shows.
 - **Speed of the adjusted graph.** test/adjusted.stet makes two with about a million edges, and fails if either takes over 10 s.
 - **Linear time on a graph with no loops,** for the search with no limit. test/linear.stet tries eighteen kinds of such graph, both as they are and with four kinds of deadline. It fails if one of 32,000 nodes takes over 24 times as long as 128 of 250 nodes. That catches quadratic time, but not a small slowdown, and other graphs with a deadline can be quadratic.
+- **Speed with no negative cost,** for the search with no limit. test/any_order.stet tries five kinds of graph in nine orders, against the same ratio. test/winding_road.stet searches a grid of 490,000 nodes in three orders and once adjusted, and fails if one takes over 10 s.
 - **The order in which the search takes nodes.** That affects its speed and its choice among ties, but not whether an answer is right.
 
 Memory, and the other times under Speed, were only measured.
 
-The tests also compare labels, offsets and adjusted graphs with a textbook Bellman-Ford on generated graphs, some of which have costs near the ends of an Int. Labels are compared on graphs of up to 500 nodes, and on every graph of three nodes with costs of -1 and 1 and no parallel edges. The check that runs on every call is given thirteen kinds of false answer, and has to refuse them. Labels, walks and trade-offs under limits of up to 15 are compared with a table of the lowest cost for each exact number of edges, on graphs of up to 60 nodes.
+The tests also compare labels, offsets and adjusted graphs with a textbook Bellman-Ford on generated graphs, some of which have costs near the ends of an Int. Labels are compared on graphs of up to 500 nodes, and on every graph of three nodes with costs of -1 and 1 and no parallel edges. Shuffling a generated graph's nodes and edges has to leave its labels alone. The check that runs on every call is given thirteen kinds of false answer, and has to refuse them. Labels, walks and trade-offs under limits of up to 15 are compared with a table of the lowest cost for each exact number of edges, on graphs of up to 60 nodes.

@@ -9,7 +9,8 @@
 // Otherwise a graph with no loops at all could take quadratic time. But one edge that leads back
 // can make such a graph a single component. So if the queue is slow to settle a component, the
 // search sweeps through it now and then, in an order that follows its edges. That usually helps,
-// but the worst case is still nodes times edges.
+// but the worst case is still nodes times edges. If no cost is negative, it sweeps in order of cost
+// instead, as Dijkstra's algorithm does, and one such sweep settles the component.
 //
 // No path in the trees repeats a node, so costs stay far inside an i128 even if there are loops.
 part proofs/search
@@ -59,6 +60,7 @@ internal fn search(graph: Graph, starts: [Int]) -> Findings {
     state.add_start(start)
   }
 
+  has_negative_cost = graph.edges.any(edge => edge.cost < 0)
   for component in reverse 0..graph.components.count() {
     invariant state.is_on_track(graph, none)
     invariant state.starts == starts, every start in starts { state.costs[start] <= 0 }
@@ -66,7 +68,7 @@ internal fn search(graph: Graph, starts: [Int]) -> Findings {
       if is_waiting { graph.components.has_below(component, node) }
     }
 
-    state.settle(graph, graph.components.members(component))
+    state.settle(graph, graph.components.members(component), has_negative_cost)
   }
 
   var approaches = Forest {}
@@ -96,7 +98,7 @@ fn Search.add_start(edit self, start: Size) {
 }
 
 // Scans the members of one component until none of them can get any cheaper.
-fn Search.settle(edit self, graph: Graph, members: [Size]) {
+fn Search.settle(edit self, graph: Graph, members: [Size], has_negative_cost: Bool) {
   proved require @is_on_track(graph, none)
   proved require every node in members { graph.has_node(node) }
   claim never panics
@@ -122,7 +124,12 @@ fn Search.settle(edit self, graph: Graph, members: [Size]) {
     @scan(graph, node)
     work += work_to_scan(graph, node)
     if work >= work_per_sweep {
-      @sweep(graph, graph.components.in_forward_order(members))
+      if has_negative_cost {
+        @sweep(graph, graph.components.in_forward_order(members))
+      } else {
+        @sweep_by_cost(graph, members)
+      }
+
       work = 0
     }
   }
@@ -157,6 +164,39 @@ fn Search.sweep(edit self, graph: Graph, nodes: [Size]) {
     if @is_waiting[node] and @tree.has(node) { @scan(graph, node) }
   }
 }
+
+// Scans a component's members out of turn, cheapest first and each at most once. If no cost is
+// negative, the cheapest that's waiting can't get any cheaper, so this leaves no saving to be made.
+fn Search.sweep_by_cost(edit self, graph: Graph, members: [Size]) {
+  proved require @is_on_track(graph, none)
+  proved require every node in members { graph.has_node(node) }
+  claim never panics
+  claim terminates
+  claim @is_on_track(graph, none)
+  claim @has_advanced(old self), @work_left() <= (old self).work_left()
+
+  var unswept = Set.of(members), offers = Heap<(i128, Size)>()
+  for node in members {
+    if @is_waiting[node] { offers.push((@costs[node], node), is_cheaper) }
+  }
+
+  while offers.pop(is_cheaper) is some((_, node)) {
+    invariant @is_on_track(graph, none)
+    invariant @has_advanced(old self), @work_left() <= (old self).work_left()
+    invariant every member in unswept { graph.has_node(member) }
+    decreases (unswept.size, offers.size)
+
+    if not (unswept.has(node) and @tree.has(node)) { continue }
+    _ = unswept.swap_remove(node)
+    @scan(graph, node)
+    for exit in graph.exits_of(node) {
+      if @vias[exit.to] == exit.id { offers.push((@costs[exit.to], exit.to), is_cheaper) }
+    }
+  }
+}
+
+// Compares pairs of a cost and a node. The node breaks ties, so that the heap never has to.
+fn is_cheaper(a: (i128, Size), b: (i128, Size)) -> Bool { a < b }
 
 fn Search.enqueue(edit self, node: Size) {
   if @is_waiting[node] { return }

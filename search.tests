@@ -115,3 +115,22 @@ test "every graph of three nodes, with costs of -1 and 1, gets the textbook's la
     expect labels(graph, [0]) == plain_labels(graph, [0])
   }
 }
+
+test "with no negative cost, one sweep by cost finishes a search from any point" (
+  seed: u64,
+  scans: u8,
+) {
+  set_time_limit(120s)
+  graph = toll_graph(seed)
+  var rng = random.new(seed), state = Search(graph.node_count, proof_only([0]))
+  state.add_start(0)
+  for step in 0..scans {
+    node = if step == 0 { 0 } else { rng.below(graph.node_count) }
+    state.is_waiting[node] = false
+    if state.tree.has(node) { state.scan(graph, node) }
+  }
+
+  state.sweep_by_cost(graph, List.filled_by(graph.node_count, node => Size(node)))
+  expect state.costs.map(cost => if cost == unreached { Label.unreachable } else { :finite(cost) })
+    == plain_labels(graph, [0])
+}

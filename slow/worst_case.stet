@@ -1,5 +1,6 @@
-// Prints the times of two graphs that meet Bellman-Ford's worst case, though no cost is negative.
-// Each doubling of the nodes takes at least four times as long. Time it with `stet build`.
+// Prints the times of two graphs that meet Bellman-Ford's worst case, though just one cost is
+// negative. Each doubling of the nodes takes at least four times as long. Time it with
+// `stet build`.
 import bellman { Edge, Graph, Paths }
 import random
 
@@ -28,6 +29,9 @@ fn time(shape: Shape, node_count: Size) -> Duration {
     links.push((place, place + 1, 1))
   }
 
+  // Without this, the search would sweep in order of cost.
+  links.push((last - 1, last, -1))
+
   var nodes = List.filled_by(node_count, node => Int(node))
   if shape is :one_deadline {
     links.push((last, 0, 1))
@@ -37,7 +41,7 @@ fn time(shape: Shape, node_count: Size) -> Duration {
   edges = links.map(((from, to, cost)) => Edge { from: nodes[from], to: nodes[to], cost })
   graph = Graph(node_count, edges)
   began = Clock.monotonic()
-  if Paths(graph, [nodes[0]]).label(nodes[last]) != :finite(last) { panic("wrong label") }
+  if Paths(graph, [nodes[0]]).label(nodes[last]) != :finite(last - 2) { panic("wrong label") }
   Clock.monotonic() - began
 }
 
