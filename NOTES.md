@@ -36,3 +36,4 @@ None.
 - One search gives the same label and walk for each smaller limit as a fresh search would. Asking with a limit below 0 or above the search's own is treated like asking about a node that doesn't exist.
 - A node's trade-off has an edge count and a cost for the first limit that reaches it, and for each later one, up to the search's own, at which its cost falls. It's empty if the node is too far or unreachable.
 - Beyond a few passes over the graph, a search with a limit takes at worst the limit times the edges. Its time and memory follow how often costs fall, so a generous limit costs nothing by itself.
+- The package refuses no search for its memory. A caller who wants a bound sets it, and README.md keeps a tested example of how.

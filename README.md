@@ -96,6 +96,31 @@ fn main() {
 
 If no round trip pays, the best is to stay put, by a walk with no edges. With several starts, the walk might begin at another one.
 
+## A bound on memory
+A generous limit on edges can take gigabytes (see Speed). To bound that, run the search in Stet's `tasks.isolated`. A search that goes over is stopped, you're told, and your program carries on with its graph as it was:
+
+```stet
+import local/bellman { Graph, LimitedWalks }
+import tasks
+
+// Returns none if the search needs more than this many bytes.
+fn search_within(graph: Graph, limit: Int, memory: Int) -> LimitedWalks? {
+  limits = tasks.Limits { memory }
+  tasks.isolated(
+    limits: limits,
+    () => LimitedWalks(graph, [0], limit),
+  ) catch tasks.StopReport { reason: :memory, .. } {
+    return none
+  }
+}
+```
+
+test/memory_bound.stet runs this function on a graph whose search needs 1.5 GB. `search_within(graph, 1_000_000, 256 << 20)` returns none, and a limit of 10 then succeeds under the same bound. A bad start or limit still fails as usual.
+
+- **It works in a native Stet program.** JavaScript builds don't enforce the bound, and it hasn't been tried as Wasm or from another language. Inside a `test`, going over fails the test, unless that has called `sim.allow_panics`.
+- **The bound is loose.** Stet says that the work may briefly use two or three times as much, and an answer that fits is then copied out. So leave room.
+- **A stop is logged.** Stet prints where the search had got to on standard error.
+
 ## The calls
 Nodes are numbered from 0, and an edge's id is its position in your list. Parallel edges, and edges from a node to itself, are fine. A cost is any Int, and totals are i128s, so they're exact. A `Walk` has its `nodes`, the ids of its `edges` and its `cost`.
 
@@ -129,12 +154,12 @@ The adjusted graph is made afresh by each call of `adjusted_graph`, in time in p
 
 **If some cost is negative,** it takes linear time if the graph has no loops. It's slower if even one edge leads back, as a deadline does in a schedule, and by how much depends on the order of the nodes and edges. Two random schedules of a million nodes, with one deadline each, took 5 s and 57 s.
 
-The worst case is Bellman-Ford's, nodes times edges. It's met when many nodes all lead to each other, and the cheapest paths have far more edges than the most direct ones. That can happen with just one negative cost, and just one edge that leads back. slow/worst_case.stet builds two such graphs, and with 32,000 nodes and 192,000 edges each took 13 s. `Paths` and `Offsets` can't be given a limit on their work, so mind this if strangers supply the graph.
+The worst case is Bellman-Ford's, nodes times edges. It's met when many nodes all lead to each other, and the cheapest paths have far more edges than the most direct ones. That can happen with just one negative cost, and just one edge that leads back. slow/worst_case.stet builds two such graphs, and with 32,000 nodes and 192,000 edges each took 13 s. `Paths` and `Offsets` put no limit on their own work, so mind this if strangers supply the graph.
 
 ### With a limit on edges
 Beyond a few passes over the graph, `LimitedWalks` takes at worst the limit times the edges. Each time that one more edge lowers a node's cost, it takes 40 to 60 bytes and scans that node's edges. It stops once no cost falls, so the part of a limit that no walk needs is free. With a limit of 1,000,000, a chain of a million nodes took 0.2 s, and 200,000 nodes with a million random edges took 0.8 s. test/limits.stet times these. Reading a label is a binary search of the node's trade-off, and reading a walk is one for each edge.
 
-**If a negative loop is in reach, a large limit is costly.** Costs behind the loop never stop falling, so the search runs all the way to the limit. Time can then be the limit times the edges behind the loop, and memory 40 bytes times the limit times the nodes behind it. slow/long_loops.stet has 30 nodes and 870 edges, all of them negative. A limit of 1,000 took 5 ms, and one of 1,000,000 took 11 s and 1.2 GB. A thousand such nodes would need 40 GB, and running out of memory ends the program.
+**If a negative loop is in reach, a large limit is costly.** Costs behind the loop never stop falling, so the search runs all the way to the limit. Time can then be the limit times the edges behind the loop, and memory 40 bytes times the limit times the nodes behind it. slow/long_loops.stet has 30 nodes and 870 edges, all of them negative. A limit of 1,000 took 5 ms, and one of 1,000,000 took 11 s and 1.2 GB. A thousand such nodes would need 40 GB, and running out of memory ends the program, unless you give the search [a bound](#a-bound-on-memory).
 
 **It can be costly with no loop too.** Costs then stop falling before the limit reaches the number of nodes, but most of them may fall at every step until then. That happens in a long schedule, where each extra edge pays. One of 20,000 tasks and 54,000 edges took 21 s and 9 GB with a limit of 1,000,000, where `Paths` took 4 ms. So ask for no more edges than you'd use, and use `Paths` if you need no limit.
 
@@ -181,11 +206,12 @@ Asking for the adjusted graph can't change your graph or its offsets, since the 
 ### Only tested
 - **Ties.** Where several walks tie in both cost and length, a smaller limit gets the very same one as a fresh search.
 - **Speed with a limit.** test/limits.stet searches three graphs of up to a million nodes with a limit of a million, and fails if one takes over 10 s. A much smaller graph can take longer if its costs keep falling, as Speed shows.
+- **A bound on memory,** by test/memory_bound.stet.
 - **Speed of the adjusted graph.** test/adjusted.stet makes two with about a million edges, and fails if either takes over 10 s.
 - **Linear time on a graph with no loops,** for the search with no limit. test/linear.stet tries eighteen kinds of such graph, both as they are and with four kinds of deadline. It fails if one of 32,000 nodes takes over 24 times as long as 128 of 250 nodes. That catches quadratic time, but not a small slowdown, and other graphs with a deadline can be quadratic.
 - **Speed with no negative cost,** for the search with no limit. test/any_order.stet tries five kinds of graph in nine orders, against the same ratio. test/winding_road.stet searches a grid of 490,000 nodes in three orders and once adjusted, and fails if one takes over 10 s.
 - **The order in which the search takes nodes.** That affects its speed and its choice among ties, but not whether an answer is right.
 
-Memory, and the other times under Speed, were only measured.
+The memory that searches use, and the other times under Speed, were only measured.
 
 The tests also compare labels, offsets and adjusted graphs with a textbook Bellman-Ford on generated graphs, some of which have costs near the ends of an Int. Labels are compared on graphs of up to 500 nodes, and on every graph of three nodes with costs of -1 and 1 and no parallel edges. Shuffling a generated graph's nodes and edges has to leave its labels alone. The check that runs on every call is given thirteen kinds of false answer, and has to refuse them. Labels, walks and trade-offs under limits of up to 15 are compared with a table of the lowest cost for each exact number of edges, on graphs of up to 60 nodes.
