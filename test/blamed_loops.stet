@@ -1,0 +1,38 @@
+// Lists the loops that large searches blame, checks them and prints the times.
+import bellman { Edge, Graph, Paths, Walk }
+
+const node_count = 50_000
+
+// Searching and listing should take a small fraction of this. Quadratic time is many times as long.
+const max_time = 1s
+
+fn blamed_loops(paths: Paths) -> List<Walk> {
+  var loops = List<Walk>()
+  for node in 0..node_count {
+    found = paths.loop_behind(node) else continue
+    if found.cycle.start() == node { loops.push(found.cycle) }
+  }
+
+  loops
+}
+
+fn timed(name: Str, take edges: List<Edge>) -> List<Walk> {
+  graph = Graph(node_count, edges)
+  began = Clock.monotonic()
+  loops = blamed_loops(Paths(graph, [0]))
+  time = Clock.monotonic() - began
+  Console.print("{name}: {time}")
+  if time > max_time { panic("{name} is too slow") }
+  loops
+}
+
+// One loop is behind every node.
+fn run_ring() {
+  edges = List.filled_by(node_count, from => Edge { from, to: (from + 1) % node_count, cost: -1 })
+  loops = timed("ring", edges)
+  if loops.size != 1 or loops[0].edges.size != node_count or loops[0].cost != -node_count {
+    panic("wrong loops for the ring")
+  }
+}
+
+fn main() { run_ring() }
