@@ -17,6 +17,7 @@ None.
 11. Asking for the adjusted graph changes neither my own graph nor its offsets.
 12. Following a list of edge numbers gives me that walk or no walk, and never stops my program.
 13. The order of my edges and the numbering of my nodes never change a node's label.
+14. A loop is listed exactly when the search blames it for some node.
 
 ## Other rules
 - Beginning at a start costs 0, but a start's label is lower if a walk from another start gets there for less, and, with no limit on edges, is unbounded if a negative loop leads to it.

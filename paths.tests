@@ -1,4 +1,4 @@
-import ./samples { graph_of, winding_graph }
+import ./samples { SmallEdges, SmallNode, graph_of, small_graph, winding_graph }
 
 test "a start has to be a node of the graph" {
   node = each(-1, 2)
@@ -65,5 +65,41 @@ test "no path or loop visits a node twice" (seed: u64) {
       expect is_without_repeats(found.cycle.nodes[1..])
       expect is_without_repeats(found.lead_in.nodes) and is_without_repeats(found.lead_out.nodes)
     }
+  }
+}
+
+fn three_loops() -> Graph {
+  graph_of(6, [(0, 1, 1), (1, 1, -1), (0, 2, 1), (2, 3, 2), (3, 2, -5), (3, 4, 0), (5, 5, -9)])
+}
+
+test "the loops that a search blames are listed by where they begin" {
+  first = Walk { nodes: [1, 1], edges: [1], cost: -1 }
+  second = Walk { nodes: [2, 3, 2], edges: [3, 4], cost: -3 }
+  third = Walk { nodes: [5, 5], edges: [6], cost: -9 }
+  expect Paths(three_loops(), [0]).blamed_loops() == [first, second]
+  expect Paths(three_loops(), [0, 5]).blamed_loops() == [first, second, third]
+}
+
+test "no loop is listed if no start leads to one" {
+  expect Paths(three_loops(), [4]).blamed_loops().is_empty()
+  expect Paths(three_loops(), []).blamed_loops().is_empty()
+}
+
+fn loops_node_by_node(paths: Paths) -> List<Walk> {
+  var loops = List<Walk>()
+  for node in 0..paths.graph.node_count {
+    if paths.loop_behind(node) is some(found) { loops.push_unique(found.cycle) }
+  }
+
+  loops.sorted_by(cycle => cycle.start())
+}
+
+test "the list has just the loops that are behind some node" (edges: SmallEdges, starts: List<SmallNode>, seed: u64) {
+  winding = winding_graph(seed)
+  for paths in [Paths(small_graph(edges), starts.map(start => Int(start))), Paths(winding, [0, winding.node_count / 2])] {
+    expect paths.blamed_loops() == loops_node_by_node(paths)
+
+    // They share no node, which is why the list is never larger than the graph.
+    expect is_without_repeats(paths.blamed_loops().flat_map(cycle => copy cycle.nodes[1..]))
   }
 }

@@ -35,4 +35,22 @@ fn run_ring() {
   }
 }
 
-fn main() { run_ring() }
+// The even nodes make a long chain. Each odd one hangs off it, with a loop of its own.
+fn run_comb() {
+  var edges = List<Edge>()
+  for from in 0..node_count by 2 {
+    edges.push(Edge { from, to: from + 1, cost: 0 })
+    edges.push(Edge { from: from + 1, to: from + 1, cost: -1 })
+    if from + 2 < node_count { edges.push(Edge { from, to: from + 2, cost: 0 }) }
+  }
+
+  beginnings = timed("comb", edges).map(cycle => Int(cycle.start()))
+  if beginnings != List.filled_by(node_count / 2, i => 2 * i + 1) {
+    panic("wrong loops for the comb")
+  }
+}
+
+fn main() {
+  run_ring()
+  run_comb()
+}
