@@ -132,6 +132,7 @@ Nodes are numbered from 0, and an edge's id is its position in your list. Parall
 | `paths.label(node)` | Returns `:unreachable`, `:finite(cost)` or `:unbounded`. |
 | `paths.path_to(node)` | Returns a cheapest `Walk` from a start, or none if the node isn't finite. |
 | `paths.loop_behind(node)` | Returns three walks: `lead_in` from a start to a negative loop, `cycle` once around it, and `lead_out` on to the node. It's none if the node isn't unbounded. |
+| `paths.blamed_loops()` | Returns each `cycle` that `loop_behind` gives for some node, once, in rising order of the node where it begins. The graph may have other negative loops. It's empty if no node is unbounded. |
 | `Offsets(graph)` | Finds the offsets. If there's a negative loop anywhere in the graph, fails with `NoOffsets`, whose `cycle` is one. |
 | `offsets.at(node)` | Returns a node's offset. |
 | `offsets.adjusted_cost(id)` | Returns an edge's `cost + at(from) - at(to)`. |
@@ -146,7 +147,7 @@ Nodes are numbered from 0, and an edge's id is its position in your list. Parall
 Asking a `Paths`, an `Offsets` or a `LimitedWalks` about a node or an edge that doesn't exist panics, as a bad index does. So does asking with a limit below 0 or above the search's own, which is `walks.limit`. `graph.has_node(node)` tests a node first. A negative node count panics too.
 
 ## Speed
-With a million nodes and five million random edges, making the graph took 0.7 s and a search 1.6 s. A grid of a million nodes took 0.3 s to search. test/large.stet times these shapes and others, and at that size it needed 550 MB. Finding offsets is one search, and reading a path or a loop takes time in proportion to its length.
+With a million nodes and five million random edges, making the graph took 0.7 s and a search 1.6 s. A grid of a million nodes took 0.3 s to search. test/large.stet times these shapes and others, and at that size it needed 550 MB. Finding offsets is one search, and reading a path or a loop takes time in proportion to its length. Listing the blamed loops is one pass over the nodes, since no two of them share a node.
 
 The adjusted graph is made afresh by each call of `adjusted_graph`, in time in proportion to the nodes and edges. A chain of a million nodes took 0.07 s, and 200,000 nodes with a million random edges took 0.13 s. test/adjusted.stet times these.
 
@@ -178,6 +179,7 @@ These hold for every graph and any costs. They assume that Stet's standard libra
 - No walk from a start gets to a finite node for less than its cost, and `path_to` returns one at that cost.
 - No walk from a start gets to an unreachable node.
 - No path from `path_to`, `lead_in` or `lead_out` visits a node twice, and a `cycle` repeats no node but its first.
+- `blamed_loops` lists a loop exactly when `loop_behind` gives it for some node. Each comes once, in rising order of where it begins, and the list is empty exactly when no node is unbounded.
 
 **Offsets and the adjusted graph**
 - Offsets are refused exactly when the graph has a negative loop, and the error holds one.
@@ -207,6 +209,7 @@ Asking for the adjusted graph can't change your graph or its offsets, since the 
 - **Ties.** Where several walks tie in both cost and length, a smaller limit gets the very same one as a fresh search.
 - **Speed with a limit.** test/limits.stet searches three graphs of up to a million nodes with a limit of a million, and fails if one takes over 10 s. A much smaller graph can take longer if its costs keep falling, as Speed shows.
 - **A bound on memory,** by test/memory_bound.stet.
+- **Speed of listing the blamed loops,** and that they share no node. test/blamed_loops.stet searches two graphs of 50,000 nodes and lists their loops, and fails if either takes over 1 s.
 - **Speed of the adjusted graph.** test/adjusted.stet makes two with about a million edges, and fails if either takes over 10 s.
 - **Linear time on a graph with no loops,** for the search with no limit. test/linear.stet tries eighteen kinds of such graph, both as they are and with four kinds of deadline. It fails if one of 32,000 nodes takes over 24 times as long as 128 of 250 nodes. That catches quadratic time, but not a small slowdown, and other graphs with a deadline can be quadratic.
 - **Speed with no negative cost,** for the search with no limit. test/any_order.stet tries five kinds of graph in nine orders, against the same ratio. test/winding_road.stet searches a grid of 490,000 nodes in three orders and once adjusted, and fails if one takes over 10 s.

@@ -102,6 +102,77 @@ pub fn Paths.loop_behind(self, node: Int) -> NegativeLoop? {
   NegativeLoop { lead_in, cycle, lead_out }
 }
 
+// Returns each loop that `loop_behind` gives for some node, in rising order of where they begin.
+pub fn Paths.blamed_loops(self) -> List<Walk> {
+  claim never panics
+  claim terminates
+  claim every i in 1..result.size { result[i - 1].start() < result[i].start() }
+
+  // Each is blamed for the node where it begins, and no node is blamed on any other loop.
+  claim every cycle in result {
+    @graph.has_negative_loop(cycle) and @loop_behind(cycle.start())?.cycle == cycle
+  }
+
+  claim every node in 0..@graph.node_count {
+    if @loop_behind(node) is some(found) { result.has(found.cycle) }
+  }
+
+  claim result.is_empty() == every node in 0..@graph.node_count { @label(node) is not :unbounded }
+
+  var loops = List<Walk>()
+  for node in 0..@graph.node_count {
+    invariant every i in 1..loops.size { loops[i - 1].start() < loops[i].start() }
+    invariant every cycle in loops {
+      cycle.start() < node
+        and @graph.has_negative_loop(cycle)
+        and @begins_loop(cycle.start())
+        and @findings.loops.get(cycle.start()) == cycle
+    }
+
+    invariant every earlier in 0..node {
+      if @begins_loop(earlier) {
+        @findings.loops.get(earlier) is some(cycle) and loops.has(cycle)
+      }
+    }
+
+    if @begins_loop(node) { loops.push(@findings.loops.get(node) else never) }
+  }
+
+  // Each unbounded node is reached from one where a loop begins.
+  prove every node in 0..@graph.node_count {
+    if @label(node) is :unbounded { not loops.is_empty() }
+  } by {
+    blame_has_a_beginning(self, node)
+  }
+
+  prove every node in 0..@graph.node_count {
+    if @loop_behind(node) is some(found) { loops.has(found.cycle) }
+  } by {
+    blame_has_a_beginning(self, node)
+  }
+
+  loops
+}
+
+// Whether the loop that's blamed for a node begins at that very node.
+fn Paths.begins_loop(self, node: Int) -> Bool {
+  @findings.fallout.has_root(node) and @findings.label(node) is :unbounded
+}
+
+proof fn blame_has_a_beginning(paths: Paths, node: Int) {
+  require paths.graph.has_node(node)
+  claim if paths.label(node) is :unbounded {
+    paths.loop_behind(node) is some(found)
+      and paths.begins_loop(found.cycle.start())
+      and paths.findings.loops.get(found.cycle.start()) == found.cycle
+  }
+
+  if paths.loop_behind(node) is some(found) {
+    no_walk_does_better(paths.findings, paths.graph, paths.starts, found.lead_in)
+    no_walk_does_better(paths.findings, paths.graph, paths.starts, found.cycle)
+  }
+}
+
 // Whether a walk goes from a start to this node.
 pub spec fn Paths.is_route(self, walk: Walk, node: Int) -> Bool {
   @graph.has_walk(walk) and @starts.has(walk.start()) and walk.end() == node

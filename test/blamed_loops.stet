@@ -6,20 +6,10 @@ const node_count = 50_000
 // Searching and listing should take a small fraction of this. Quadratic time is many times as long.
 const max_time = 1s
 
-fn blamed_loops(paths: Paths) -> List<Walk> {
-  var loops = List<Walk>()
-  for node in 0..node_count {
-    found = paths.loop_behind(node) else continue
-    if found.cycle.start() == node { loops.push(found.cycle) }
-  }
-
-  loops
-}
-
 fn timed(name: Str, take edges: List<Edge>) -> List<Walk> {
   graph = Graph(node_count, edges)
   began = Clock.monotonic()
-  loops = blamed_loops(Paths(graph, [0]))
+  loops = Paths(graph, [0]).blamed_loops()
   time = Clock.monotonic() - began
   Console.print("{name}: {time}")
   if time > max_time { panic("{name} is too slow") }

@@ -51,6 +51,7 @@ fn read_paths(graph: Graph, starts: [Int], node: Int) {
   claim terminates
 
   paths = Paths(graph, starts)
+  _ = paths.blamed_loops()
   if not graph.has_node(node) { return }
   _ = paths.label(node)
   _ = paths.path_to(node)
