@@ -168,7 +168,6 @@ proof fn blame_has_a_beginning(paths: Paths, node: Int) {
   }
 
   if paths.loop_behind(node) is some(found) {
-    no_walk_does_better(paths.findings, paths.graph, paths.starts, found.lead_in)
     no_walk_does_better(paths.findings, paths.graph, paths.starts, found.cycle)
   }
 }

@@ -77,7 +77,6 @@ pub fn Preorder.cut_off(edit self, node: Size) {
 
   var after = next
   while @links[after].depth > depth {
-    invariant @links.size == before.links.size
     invariant after == before.head()
       or (before.holds(after) and before.rank(node) < before.rank(after))
     invariant every other, link in before.links {

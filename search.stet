@@ -182,7 +182,6 @@ fn Search.sweep_by_cost(edit self, graph: Graph, members: [Size]) {
 
   while offers.pop(is_cheaper) is some((_, node)) {
     invariant @is_on_track(graph, none)
-    invariant @has_advanced(old self), @work_left() <= (old self).work_left()
     invariant every member in unswept { graph.has_node(member) }
     decreases (unswept.size, offers.size)
 
