@@ -9,8 +9,8 @@
 // Otherwise a graph with no loops at all could take quadratic time. But one edge that leads back
 // can make such a graph a single component. So if the queue is slow to settle a component, the
 // search sweeps through it now and then, in an order that follows its edges. That usually helps,
-// but the worst case is still nodes times edges. If no cost is negative, it sweeps in order of cost
-// instead, as Dijkstra's algorithm does, and one such sweep settles the component.
+// but the worst case is still nodes times edges. If no cost is negative, the second sweep is in
+// order of cost instead, as in Dijkstra's algorithm, and that settles the component.
 //
 // No path in the trees repeats a node, so costs stay far inside an i128 even if there are loops.
 part proofs/search
@@ -114,7 +114,7 @@ fn Search.settle(edit self, graph: Graph, members: [Size], has_negative_cost: Bo
   }
 
   work_per_sweep = rounds_per_sweep * work_to_scan_all(graph, members)
-  var work: i128 = 0
+  var work: i128 = 0, has_swept = false
   while @queue.pop_front() is some(node) {
     invariant @is_on_track(graph, none)
     decreases @work_left()
@@ -124,12 +124,14 @@ fn Search.settle(edit self, graph: Graph, members: [Size], has_negative_cost: Bo
     @scan(graph, node)
     work += work_to_scan(graph, node)
     if work >= work_per_sweep {
-      if has_negative_cost {
-        @sweep(graph, graph.components.in_forward_order(members))
-      } else {
+      // A sweep along the edges goes first, since it's much cheaper and is often enough.
+      if has_swept and not has_negative_cost {
         @sweep_by_cost(graph, members)
+      } else {
+        @sweep(graph, graph.components.in_forward_order(members))
       }
 
+      has_swept = true
       work = 0
     }
   }
