@@ -1,5 +1,5 @@
 // Gives searches a bound on memory, as README.md shows, and carries on after one goes over.
-import bellman { Edge, Graph, LimitedWalks, Paths }
+import bellman { BadLimit, Edge, Graph, LimitedWalks, Paths }
 import tasks
 
 // Returns none if the search needs more than this many bytes.
@@ -26,4 +26,8 @@ fn main() {
   }
 
   if Paths(graph, [0]).label(9999) != :finite(-9999) { panic("wrong answer with no limit") }
+
+  // A refusal isn't taken for going over.
+  _ = search_within(graph, -1, 256 << 20) catch BadLimit { limit: -1 } { return }
+  panic("a bad limit wasn't refused")
 }
