@@ -8,6 +8,11 @@ test "an edge has to join two nodes of the graph" {
 
 expect "{NoSuchNode { node: 3, node_count: 3 }}" == "there's no node 3 in a graph of 3 nodes"
 
+test "a refusal says \"1 node\" of a graph that has just one" {
+  expect graph_of(1, [(0, 1, 0)]) fails NoSuchNode(refusal)
+    and "{refusal}" == "there's no node 1 in a graph of 1 node"
+}
+
 test "a walk lists its nodes, and adds up the edges that it takes" {
   graph = graph_of(2, [(0, 1, 5), (0, 1, 2), (1, 0, -4)])
   expect graph.walk(0, [1, 2, 0]) == Walk { nodes: [0, 1, 0, 1], edges: [1, 2, 0], cost: 3 }

@@ -1,19 +1,13 @@
 import sim
-import tasks
 import ./model { plain_best, plain_costs, plain_limited_label, plain_trade_off }
 import ./paths { Paths }
 import ./samples {
-  ExtremeEdges, SmallEdges, SmallNode, extreme_graph, graph_of, small_graph, steep_graph,
+  ExtremeEdges, SmallEdges, SmallNode, extreme_graph, graph_of, panics, small_graph, steep_graph,
   winding_graph,
 }
 
 fn detours() -> Graph {
   graph_of(5, [(0, 3, 10), (0, 1, 4), (1, 3, 3), (1, 2, -2), (2, 3, 1)])
-}
-
-fn panics(call: fn()) -> Bool {
-  tasks.isolated(() => call()) catch tasks.StopReport(_) { return true }
-  false
 }
 
 test "each extra edge buys a cheaper detour" {
@@ -34,6 +28,14 @@ test "a negative loop is taken as often as the limit allows" {
   expect walks.walk_to(1)?.edges == [0, 1, 0, 1, 0] and walks.walk_to(2)?.edges == [0, 1, 0, 2]
   expect walks.trade_off(0) == [(0, 0), (2, -3), (4, -6)]
   expect Paths(graph, [0]).label(each(0..3)) == :unbounded
+}
+
+test "a loop at the start is taken with whatever edges the rest of the walk leaves" {
+  walks = LimitedWalks(graph_of(3, [(0, 0, -1), (0, 1, 5), (1, 2, 5)]), [0], 4)
+  expect walks.label(2) == :within(8) and walks.walk_to(2)?.edges == [0, 0, 1, 2]
+  expect walks.trade_off(2) == [(2, 10), (3, 9), (4, 8)]
+  expect List.filled_by(3, node => walks.label_within(node, 1))
+    == [:within(-1), :within(5), :too_far(2)]
 }
 
 test "a loop that adds up to nothing is never taken" {

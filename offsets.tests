@@ -5,7 +5,8 @@ import ./graph { Edge }
 import ./limited { LimitedWalks }
 import ./model { plain_labels }
 import ./samples {
-  ExtremeEdges, SmallEdges, extreme_graph, graph_of, small_graph, steep_graph, winding_graph,
+  ExtremeEdges, SmallEdges, extreme_graph, graph_of, panics, small_graph, steep_graph,
+  winding_graph,
 }
 
 test "offsets lift the negative costs, and can be undone" {
@@ -19,6 +20,14 @@ test "a negative loop anywhere rules out offsets" {
   refusal = NoOffsets { cycle: Walk { nodes: [2, 2], edges: [1], cost: -1 } }
   expect Offsets(graph_of(3, [(0, 1, 3), (2, 2, -1)])) fails refusal
   expect "{refusal}" == "no offsets exist, since a loop through node 2 costs -1"
+}
+
+test "a negative loop that a search doesn't reach still rules out offsets" {
+  graph = graph_of(3, [(0, 0, -1), (0, 1, 5), (1, 2, 5)])
+  paths = Paths(graph, [1])
+  expect List.filled_by(3, node => paths.label(node)) == [:unreachable, :finite(0), :finite(5)]
+  expect paths.blamed_loops().is_empty()
+  expect Offsets(graph) fails NoOffsets { cycle: Walk { nodes: [0, 0], edges: [0], cost: -1 } }
 }
 
 expect Offsets(graph_of(0, [])) succeeds
@@ -79,6 +88,18 @@ test "the adjusted graph can be searched with a limit" {
   expect walks.label_within(4, 2) == :too_far(3)
 }
 
+test "from several starts, the adjusted graph's cheapest path may not really be the cheapest" {
+  graph = graph_of(4, [(0, 2, 1), (1, 2, 3), (3, 1, -5)])
+  offsets = Offsets(graph)
+  expect List.filled_by(4, node => offsets.at(node)) == [0, -5, -2, 0]
+  expect List.filled_by(3, id => offsets.adjusted_cost(id)) == [3, 0, 0]
+  expect Paths(graph, [0, 1]).path_to(2) == Walk { nodes: [0, 2], edges: [0], cost: 1 }
+
+  adjusted = offsets.adjusted_graph()
+  expect Paths(adjusted, [0, 1]).path_to(2) == Walk { nodes: [1, 2], edges: [1], cost: 0 }
+  expect offsets.original_cost(1, 2, 0) == 3
+}
+
 test "adjusting a second time changes nothing" {
   adjusted = Offsets(hills()).adjusted_graph()
   offsets = Offsets(adjusted)
@@ -116,6 +137,21 @@ test "the first adjusted cost that's too large for an Int is refused" {
   expect "{refusal}"
     == "edge 1 has an adjusted cost of 9223372036854775808, which doesn't fit an Int"
   expect offsets.adjusted_cost(3) == i128(high) + 9
+}
+
+test "a total converts back even if the adjusted graph is refused" {
+  offsets = Offsets(graph_of(2, [(0, 1, -1), (0, 1, Int.max_value())]))
+  cost: i128 = 1 << 63
+  expect offsets.adjusted_graph() fails CostTooLarge { id: 1, cost }
+  expect offsets.original_cost(0, 1, cost) == Int.max_value()
+}
+
+test "asking for the offset of a missing node, or the cost of a missing edge, panics" {
+  offsets = Offsets(graph_of(2, [(0, 1, 3)]))
+  (node, id) = each((-1, -1), (2, 1))
+  sim.allow_panics(2)
+  expect panics(() => { _ = offsets.at(node) })
+  expect panics(() => { _ = offsets.adjusted_cost(id) })
 }
 
 // Returns a graph's offsets, if it has any, once they've been checked against the textbook's

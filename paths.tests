@@ -1,9 +1,27 @@
-import ./samples { SmallEdges, SmallNode, graph_of, small_graph, winding_graph }
+import sim
+import ./samples { SmallEdges, SmallNode, graph_of, panics, small_graph, winding_graph }
 
 test "a start has to be a node of the graph" {
   node = each(-1, 2)
   expect Paths(graph_of(2, []), [0, node]) fails NoSuchNode { node, node_count: 2 }
   expect Paths(graph_of(0, []), [node]) fails NoSuchNode { node, node_count: 0 }
+}
+
+test "a graph with no nodes has no loop, no walk and no start" {
+  graph = graph_of(0, [])
+  expect Paths(graph, []).blamed_loops().is_empty()
+  expect graph.walk(0, []) is none
+  expect Paths(graph, [0]) fails NoSuchNode(refusal)
+    and "{refusal}" == "there's no node 0 in a graph of 0 nodes"
+}
+
+test "asking about a missing node panics" {
+  paths = Paths(graph_of(2, [(0, 1, 3)]), [0])
+  node = each(-1, 2)
+  sim.allow_panics(3)
+  expect panics(() => { _ = paths.label(node) })
+  expect panics(() => { _ = paths.path_to(node) })
+  expect panics(() => { _ = paths.loop_behind(node) })
 }
 
 test "a path names the cheapest of several parallel edges" {

@@ -1,6 +1,13 @@
-// Graphs for the tests to share.
+// Graphs and helpers for the tests to share.
 import random
+import tasks
 import ./graph { Edge, Graph }
+
+// The test has to call `sim.allow_panics` first.
+pub fn panics(call: fn()) -> Bool {
+  tasks.isolated(() => call()) catch tasks.StopReport(_) { return true }
+  false
+}
 
 // Each edge is written as (from, to, cost).
 pub fn graph_of(node_count: Size, edges: [(Int, Int, Int)]) -> Graph {
