@@ -1,6 +1,7 @@
 // Shows what a large limit costs when a negative loop is in reach. Each of 30 currencies can be
 // traded for every other, at a profit, so every cost falls in every round.
 import bellman { Edge, Graph, LimitedWalks }
+import /test/support/timing { timed }
 
 const currency_count = 30
 
@@ -14,9 +15,7 @@ fn main() {
 
   graph = Graph(currency_count, edges)
   for limit in [1000, 1_000_000] {
-    began = Clock.monotonic()
-    walks = LimitedWalks(graph, [0], limit)
-    Console.print("limit {limit}: {Clock.monotonic() - began}")
+    walks = timed("limit {limit}", max_time: none, () => LimitedWalks(graph, [0], limit))
     if walks.label(0) != :within(-limit) { panic("wrong label") }
   }
 }

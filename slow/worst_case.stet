@@ -3,6 +3,7 @@
 // `stet build`.
 import bellman { Edge, Graph, Paths }
 import random
+import /test/support/timing { timed }
 
 // Each shape is a chain whose links cost 1, with costlier edges that jump far ahead.
 type Shape =
@@ -12,7 +13,7 @@ type Shape =
   // follows useless edges through the odd places, so a sweep takes those before all the even ones.
   | one_deadline
 
-fn time(shape: Shape, node_count: Size) -> Duration {
+fn run(shape: Shape, node_count: Size) {
   var rng = random.new(1), links = List<(Int, Int, Int)>()
   last = node_count - 1
   for place in 0..last {
@@ -40,15 +41,12 @@ fn time(shape: Shape, node_count: Size) -> Duration {
 
   edges = links.map(((from, to, cost)) => Edge { from: nodes[from], to: nodes[to], cost })
   graph = Graph(node_count, edges)
-  began = Clock.monotonic()
-  if Paths(graph, [nodes[0]]).label(nodes[last]) != :finite(last - 2) { panic("wrong label") }
-  Clock.monotonic() - began
+  paths = timed("{shape}, {node_count} nodes", max_time: none, () => Paths(graph, [nodes[0]]))
+  if paths.label(nodes[last]) != :finite(last - 2) { panic("wrong label") }
 }
 
 fn main() {
   for shape in Shape.all {
-    for node_count in [8000, 16_000, 32_000] {
-      Console.print("{shape}, {node_count} nodes: {time(shape, node_count)}")
-    }
+    for node_count in [8000, 16_000, 32_000] { run(shape, node_count) }
   }
 }

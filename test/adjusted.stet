@@ -1,26 +1,18 @@
 // Makes the adjusted graphs of large graphs, checks them and prints the times.
 import bellman { Edge, Graph, Offsets, Paths }
 import random
+import ./support/timing { timed }
 
 const million = 1_000_000
 
 // Making one should take a fraction of this. In quadratic time it would take many minutes.
 const max_time = 10s
 
-fn timed(name: Str, offsets: Offsets) -> Graph {
-  began = Clock.monotonic()
-  adjusted = offsets.adjusted_graph()
-  time = Clock.monotonic() - began
-  Console.print("{name}: {time}")
-  if time > max_time { panic("{name} is too slow") }
-  adjusted
-}
-
 fn run_chain() {
   last = million - 1
   graph = Graph(million, List.filled_by(last, from => Edge { from, to: from + 1, cost: -1 }))
   offsets = Offsets(graph)
-  adjusted = timed("chain", offsets)
+  adjusted = timed("chain", max_time, () => offsets.adjusted_graph())
   if adjusted.edges.size != last or adjusted.edges.any(edge => edge.cost != 0) {
     panic("wrong edges for the chain")
   }
@@ -41,7 +33,7 @@ fn run_scattered() {
   }))
 
   offsets = Offsets(graph)
-  adjusted = timed("scattered", offsets)
+  adjusted = timed("scattered", max_time, () => offsets.adjusted_graph())
   for id, edge in graph.edges {
     if adjusted.edges[id] != (Edge { ..edge, cost: Int(offsets.adjusted_cost(id)) }) {
       panic("edge {id} is wrong")

@@ -1,17 +1,8 @@
 // Fails unless these graphs with no negative cost take about linear time to search, however their
 // nodes are numbered and their edges are listed.
-//
-// Like test/linear.stet, it times one large graph against a batch of small ones that have as many
-// nodes in all. Quadratic time gives a ratio of `batch_size`.
 import bellman { Edge, Graph, Paths }
 import random
-
-const small_node_count = 250
-const batch_size = 128
-const max_ratio = 24
-
-// Other work on the machine can spoil a timing, but it won't make quadratic time look linear.
-const max_attempts = 3
+import ./support/timing { check_about_linear }
 
 // Each shape is a chain through all of the nodes, with costlier edges that jump far ahead, and
 // these others.
@@ -66,7 +57,10 @@ fn Shape.links(self, last: Int, edit rng: random.Rng) -> List<(Int, Int, Int)> {
   links
 }
 
-fn time(shape: Shape, numbering: Order, listing: Order, node_count: Size, runs: Size) -> Duration {
+// The cheapest path from `first` to `last` is the chain, which has this cost.
+data Sample { graph: Graph, first: Int, last: Int, cost: Int }
+
+fn Sample.new(shape: Shape, numbering: Order, listing: Order, node_count: Size) -> Sample {
   var rng = random.new(1)
   last = node_count - 1
   links = shape.links(last, edit rng)
@@ -76,35 +70,22 @@ fn time(shape: Shape, numbering: Order, listing: Order, node_count: Size, runs: 
     Edge { from: nodes[from], to: nodes[to], cost }
   }))
 
-  began = Clock.monotonic()
-  for _ in 0..runs {
-    label = Paths(graph, [nodes[0]]).label(nodes[last])
-    if label != :finite(last * shape.link_cost()) { panic("wrong label") }
-  }
-
-  Clock.monotonic() - began
+  Sample { graph, first: nodes[0], last: nodes[last], cost: last * shape.link_cost() }
 }
 
-fn is_about_linear(shape: Shape, numbering: Order, listing: Order) -> Bool {
-  for _ in 0..max_attempts {
-    batch_time = time(shape, numbering, listing, small_node_count, batch_size)
-    large_time = time(shape, numbering, listing, small_node_count * batch_size, 1)
-    Console.print(
-      "{shape}, {numbering}, {listing}: small graphs {batch_time}, large graph {large_time}"
-    )
-    if large_time <= batch_time * max_ratio { return true }
-  }
-
-  false
+fn Sample.run(self) {
+  if Paths(@graph, [@first]).label(@last) != :finite(@cost) { panic("wrong label") }
 }
 
 fn main() {
   for shape in Shape.all {
     for numbering in Order.all {
       for listing in Order.all {
-        if not is_about_linear(shape, numbering, listing) {
-          panic("{shape}, {numbering}, {listing} is too slow")
-        }
+        check_about_linear(
+          "{shape}, {numbering}, {listing}",
+          node_count => Sample(shape, numbering, listing, node_count),
+          sample => sample.run(),
+        )
       }
     }
   }

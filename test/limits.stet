@@ -1,6 +1,7 @@
 // Runs large graphs through the search with a limit, checks the answers and prints the times.
 import bellman { Edge, Graph, LimitedWalks, Paths }
 import random
+import ./support/timing { timed }
 
 const million = 1_000_000
 
@@ -8,25 +9,20 @@ const million = 1_000_000
 // hours.
 const max_time = 10s
 
-fn timed(name: Str, graph: Graph, limit: Size) -> LimitedWalks {
-  began = Clock.monotonic()
-  walks = LimitedWalks(graph, [0], limit)
-  time = Clock.monotonic() - began
-  Console.print("{name}, limit {limit}: {time}")
-  if time > max_time { panic("{name} is too slow") }
-  walks
+fn search(name: Str, graph: Graph, limit: Size) -> LimitedWalks {
+  timed("{name}, limit {limit}", max_time, () => LimitedWalks(graph, [0], limit))
 }
 
 // Every round is needed, but only one cost falls in each.
 fn run_chain() {
   last = million - 1
   graph = Graph(million, List.filled_by(last, from => Edge { from, to: from + 1, cost: -1 }))
-  long = timed("chain", graph, million)
+  long = search("chain", graph, million)
   if long.label(last) != :within(-last) or long.walk_to(last)?.edges.size != last {
     panic("wrong answer for the end of the chain")
   }
 
-  short = timed("chain", graph, 10)
+  short = search("chain", graph, 10)
   if short.label(last) != :too_far(last) or not short.trade_off(last).is_empty() {
     panic("the end of the chain isn't too far")
   }
@@ -36,7 +32,7 @@ fn run_chain() {
 fn run_star_with_loop() {
   spokes = List.filled_by(million - 1, i => Edge { from: 0, to: i + 1, cost: 0 })
   graph = Graph(million, spokes + [Edge { from: 1, to: 1, cost: -1 }])
-  walks = timed("star with a loop", graph, million)
+  walks = search("star with a loop", graph, million)
   if walks.label(1) != :within(1 - million) or walks.trade_off(2) != [(1, 0)] {
     panic("wrong answer for the star")
   }
@@ -52,7 +48,7 @@ fn run_scattered() {
     Edge { from, to, cost: rng.below(1000) + heights[to] - heights[from] }
   }))
 
-  walks = timed("scattered", graph, million)
+  walks = search("scattered", graph, million)
   paths = Paths(graph, [0])
   for node in 0..node_count {
     if walks.walk_to(node)?.cost != paths.path_to(node)?.cost { panic("wrong cost for {node}") }

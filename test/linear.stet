@@ -1,18 +1,8 @@
 // Fails unless these graphs with no loops take linear time to make, to search and to find offsets
 // for, both as they are and with one edge added that leads back.
-//
-// It times one large graph against a batch of small ones that have as many nodes in all, so the
-// machine's speed cancels out. Linear time gives a ratio of 1, or a few times that once the large
-// graph outgrows a cache. Quadratic time gives `batch_size`.
 import bellman { Edge, Graph, Label, Offsets, Paths }
 import random
-
-const small_node_count = 250
-const batch_size = 128
-const max_ratio = 24
-
-// Other work on the machine can spoil a timing, but it won't make quadratic time look linear.
-const max_attempts = 3
+import ./support/timing { check_about_linear }
 
 // Each shape is a chain through all of the nodes, and some edges that jump ahead along it.
 type Shape = chain | skips | scattered | fan_out | fan_in | hub
@@ -72,40 +62,23 @@ fn Sample.new(shape: Shape, numbering: Numbering, deadline: Deadline, node_count
   Sample { node_count, edges, first: nodes[0], last: nodes[last], is_late: deadline is :missed }
 }
 
-fn Sample.time(self, runs: Size) -> Duration {
-  began = Clock.monotonic()
+fn Sample.run(self) {
   expected: Label = if @is_late { :unbounded } else { :finite(1 - @node_count) }
-  for _ in 0..runs {
-    graph = Graph(@node_count, copy @edges)
-    if Paths(graph, [@first]).label(@last) != expected { panic("wrong label") }
-    offset = Label.finite(Offsets(graph).at(@last)) catch _ { Label.unbounded }
-    if offset != expected { panic("wrong offset") }
-  }
-
-  Clock.monotonic() - began
-}
-
-fn is_linear(shape: Shape, numbering: Numbering, deadline: Deadline) -> Bool {
-  small = Sample(shape, numbering, deadline, small_node_count)
-  large = Sample(shape, numbering, deadline, small_node_count * batch_size)
-  for _ in 0..max_attempts {
-    (batch_time, large_time) = (small.time(batch_size), large.time(1))
-    Console.print(
-      "{shape}, {numbering}, {deadline}: small graphs {batch_time}, large graph {large_time}"
-    )
-    if large_time <= batch_time * max_ratio { return true }
-  }
-
-  false
+  graph = Graph(@node_count, copy @edges)
+  if Paths(graph, [@first]).label(@last) != expected { panic("wrong label") }
+  offset = Label.finite(Offsets(graph).at(@last)) catch _ { Label.unbounded }
+  if offset != expected { panic("wrong offset") }
 }
 
 fn main() {
   for shape in Shape.all {
     for numbering in Numbering.all {
       for deadline in Deadline.all {
-        if not is_linear(shape, numbering, deadline) {
-          panic("{shape}, {numbering}, {deadline} isn't linear")
-        }
+        check_about_linear(
+          "{shape}, {numbering}, {deadline}",
+          node_count => Sample(shape, numbering, deadline, node_count),
+          sample => sample.run(),
+        )
       }
     }
   }

@@ -1,6 +1,7 @@
 // Searches a grid whose cheapest route winds along every row, with its edges and nodes in several
 // orders. Checks the costs, and prints the times.
 import bellman { Edge, Graph, Offsets, Paths }
+import ./support/timing { timed }
 
 const side = 700
 const node_count = side * side
@@ -32,17 +33,10 @@ fn edges_in_row_order(right_cost: Int, left_cost: Int) -> List<Edge> {
 
 fn renumber(node: Int) -> Int { 7919 * node % node_count }
 
-fn timed(name: Str, graph: Graph) -> Paths {
-  began = Clock.monotonic()
-  paths = Paths(graph, [0])
-  time = Clock.monotonic() - began
-  Console.print("{name}: {time}")
-  if time > max_time { panic("{name} is too slow") }
-  paths
-}
+fn search(name: Str, graph: Graph) -> Paths { timed(name, max_time, () => Paths(graph, [0])) }
 
 fn run_listed(name: Str, take edges: List<Edge>) {
-  paths = timed(name, Graph(node_count, edges))
+  paths = search(name, Graph(node_count, edges))
   if paths.label(bottom_left) != :finite(489_999) or paths.label(bottom_right) != :finite(489_300) {
     panic("wrong costs for {name}")
   }
@@ -52,13 +46,13 @@ fn run_renumbered() {
   edges = edges_in_row_order(1, 1)
     .map(edge => Edge { ..edge, from: renumber(edge.from), to: renumber(edge.to) })
     .sorted_by(edge => (edge.from, edge.to))
-  paths = timed("renumbered", Graph(node_count, edges))
+  paths = search("renumbered", Graph(node_count, edges))
   if paths.label(336_700) != :finite(489_999) { panic("wrong cost when renumbered") }
 }
 
 fn run_adjusted() {
   offsets = Offsets(Graph(node_count, edges_in_row_order(6, -4).reversed()))
-  paths = timed("adjusted", offsets.adjusted_graph())
+  paths = search("adjusted", offsets.adjusted_graph())
   for (node, real_cost) in [(bottom_left, 489_999), (bottom_right, 492_795)] {
     :finite(cost) = paths.label(node) else panic("node {node} isn't finite when adjusted")
     if offsets.original_cost(0, node, cost) != real_cost { panic("wrong real cost for {node}") }
