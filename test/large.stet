@@ -1,5 +1,6 @@
 // Runs graphs of several shapes through the whole package, checks the labels and prints the times.
-// An argument sets the number of nodes.
+// An argument sets the number of nodes. It builds its own shapes, since it needs node 0 to lead to
+// every other, which the scattered graph in support/shapes.stet doesn't promise.
 import bellman { Edge, Graph, Offsets, Paths }
 import random
 

@@ -1,6 +1,6 @@
 // Runs large graphs through the search with a limit, checks the answers and prints the times.
 import bellman { Edge, Graph, LimitedWalks, Paths }
-import random
+import ./support/shapes { chain_graph, scattered_graph }
 import ./support/timing { timed }
 
 const million = 1_000_000
@@ -16,7 +16,7 @@ fn search(name: Str, graph: Graph, limit: Size) -> LimitedWalks {
 // Every round is needed, but only one cost falls in each.
 fn run_chain() {
   last = million - 1
-  graph = Graph(million, List.filled_by(last, from => Edge { from, to: from + 1, cost: -1 }))
+  graph = chain_graph(million)
   long = search("chain", graph, million)
   if long.label(last) != :within(-last) or long.walk_to(last)?.edges.size != last {
     panic("wrong answer for the end of the chain")
@@ -38,19 +38,12 @@ fn run_star_with_loop() {
   }
 }
 
-// Costs stop falling after a few dozen rounds. Differences in height make many of them negative.
+// Costs stop falling after a few dozen rounds.
 fn run_scattered() {
-  node_count = 200_000
-  var rng = random.new(1)
-  heights = List.filled_by(node_count, _ => rng.below(10_000))
-  graph = Graph(node_count, List.filled_by(5 * node_count, id => {
-    (from, to) = (id / 5, rng.below(node_count))
-    Edge { from, to, cost: rng.below(1000) + heights[to] - heights[from] }
-  }))
-
+  graph = scattered_graph(200_000)
   walks = search("scattered", graph, million)
   paths = Paths(graph, [0])
-  for node in 0..node_count {
+  for node in 0..graph.node_count {
     if walks.walk_to(node)?.cost != paths.path_to(node)?.cost { panic("wrong cost for {node}") }
   }
 }

@@ -2,13 +2,11 @@
 // for, both as they are and with one edge added that leads back.
 import bellman { Edge, Graph, Label, Offsets, Paths }
 import random
+import ./support/shapes { Order }
 import ./support/timing { check_about_linear }
 
 // Each shape is a chain through all of the nodes, and some edges that jump ahead along it.
 type Shape = chain | skips | scattered | fan_out | fan_in | hub
-
-// The order of the nodes' numbers along the chain.
-type Numbering = rising | falling | shuffled
 
 // An edge back to the beginning of the chain, as a deadline is in a schedule. It leaves from the
 // end of the chain, except for a `midway` one. Only a `missed` one makes a negative loop.
@@ -39,15 +37,9 @@ fn Deadline.edge(self, last: Int) -> (Int, Int)? {
 data Sample { node_count: Size, edges: List<Edge>, first: Int, last: Int, is_late: Bool }
 
 // Every edge pays 1, so each jump looks good at first, and is then beaten by the chain.
-fn Sample.new(shape: Shape, numbering: Numbering, deadline: Deadline, node_count: Size) -> Sample {
-  var rng = random.new(1), nodes = List.filled_by(node_count, node => Int(node))
-  match numbering {
-    :rising => {}
-    :falling => nodes.reverse()
-    :shuffled => rng.shuffle(edit nodes)
-  }
-
-  var edges = List<Edge>()
+fn Sample.new(shape: Shape, numbering: Order, deadline: Deadline, node_count: Size) -> Sample {
+  var rng = random.new(1), edges = List<Edge>()
+  nodes = numbering.of_numbers(node_count, edit rng)
   last = node_count - 1
   for place in 0..last {
     for (from, to) in jumps(shape, place, last, edit rng) + [(place, place + 1)] {
@@ -62,6 +54,7 @@ fn Sample.new(shape: Shape, numbering: Numbering, deadline: Deadline, node_count
   Sample { node_count, edges, first: nodes[0], last: nodes[last], is_late: deadline is :missed }
 }
 
+// Making the graph and finding offsets are timed too, which test/any_order.stet leaves out.
 fn Sample.run(self) {
   expected: Label = if @is_late { :unbounded } else { :finite(1 - @node_count) }
   graph = Graph(@node_count, copy @edges)
@@ -72,7 +65,7 @@ fn Sample.run(self) {
 
 fn main() {
   for shape in Shape.all {
-    for numbering in Numbering.all {
+    for numbering in Order.all {
       for deadline in Deadline.all {
         check_about_linear(
           "{shape}, {numbering}, {deadline}",
