@@ -1,4 +1,9 @@
 // Node offsets that make every cost nonnegative, as in Johnson's algorithm.
+//
+// Each call's own claims are here. The promises that span several calls are in
+// promises/offsets.stet, and the steps toward either kind are in proofs/offsets.stet.
+part promises/offsets, proofs/offsets
+
 import ./graph { Edge, Graph, Walk, total_is_bounded }
 import ./paths { Paths }
 
@@ -61,14 +66,7 @@ pub fn Offsets.at(self, node: Int) -> i128 {
   claim -(1 << 120) <= result <= 0
   claim if every edge in @graph.edges { edge.cost >= 0 } { result == 0 }
 
-  // A walk with no edges gets there for nothing.
-  prove @graph.has_walk(Walk { nodes: [node], edges: [], cost: 0 })
-  prove every walk: Walk {
-    if @graph.has_walk(walk) { -(1 << 120) <= walk.cost }
-  } by {
-    total_is_bounded(@graph, walk.edges)
-  }
-
+  proof lowest_cost_is_in_range(@graph, node, @values[node])
   @values[node]
 }
 
@@ -90,7 +88,7 @@ pub fn Offsets.adjusted_graph(self) -> Graph fails CostTooLarge {
   claim never panics
   claim terminates
   claim succeeds == @costs_fit_below(@graph.edges.size)
-  claim if succeeds { @adjust_to(result) }
+  claim if succeeds { @is_adjusted_graph(result) }
   claim if succeeds {
     every edge in result.edges { edge.cost >= 0 }
   }
@@ -125,17 +123,13 @@ pub fn Offsets.original_cost(self, from: Int, to: Int, adjusted_total: i128) -> 
     }
   }
 
-  prove every walk: Walk {
-    if @graph.has_walk(walk) {
-      @total(walk.edges) == walk.cost + @values[walk.start()] - @values[walk.end()]
-    }
-  } by {
-    only_the_ends_count(self, walk)
-  }
+  proof only_the_ends_ever_count(self)
 
   // The offsets are subtracted first, since either one alone could take the total out of range.
   adjusted_total + (@at(to) - @at(from))
 }
+
+// The claims are written in terms of these definitions.
 
 // Whether some walk gets to a node at this cost, and none for less, wherever it starts.
 pub spec fn is_lowest_cost(graph: Graph, node: Int, cost: Int) -> Bool {
@@ -162,98 +156,15 @@ pub spec fn Offsets.costs_fit_below(self, end: Int) -> Bool {
 }
 
 // Whether a graph has the same nodes and edges as the offsets' own, at their adjusted costs.
-pub spec fn Offsets.adjust_to(self, adjusted: Graph) -> Bool {
+pub spec fn Offsets.is_adjusted_graph(self, adjusted: Graph) -> Bool {
   adjusted.node_count == @graph.node_count
     and adjusted.edges.size == @graph.edges.size
-    and every id, edge in adjusted.edges { @adjust_edge_to(id, edge) }
+    and every id, edge in adjusted.edges { @is_adjusted_edge(id, edge) }
 }
 
-spec fn Offsets.adjust_edge_to(self, id: Int, edge: Edge) -> Bool {
+spec fn Offsets.is_adjusted_edge(self, id: Int, edge: Edge) -> Bool {
   @graph.joins(id, edge.from, edge.to) and edge.cost == @exact_cost(id)
 }
 
-// Applying the offsets never changes which of two walks between the same nodes is cheaper, or by
-// how much.
-pub proof fn cheapest_stays_cheapest(offsets: Offsets, a: Walk, b: Walk) {
-  require offsets.graph.has_walk(a), offsets.graph.has_walk(b)
-  require a.start() == b.start(), a.end() == b.end()
-  claim offsets.total(a.edges) - offsets.total(b.edges) == a.cost - b.cost
-
-  // One walk is shifted by an amount that depends only on its ends.
-  only_the_ends_count(offsets, a)
-
-  // The other has the same ends, so it's shifted by the same amount.
-  only_the_ends_count(offsets, b)
-}
-
-// No walk's total is beyond the limit of `original_cost`.
-pub proof fn every_walk_converts_back(offsets: Offsets, walk: Walk, total: i128) {
-  require offsets.graph.has_walk(walk), total == offsets.total(walk.edges)
-  claim offsets.original_cost(walk.start(), walk.end(), total) == walk.cost
-
-  only_the_ends_count(offsets, walk)
-}
-
-// The same edge ids make a walk in both graphs, through the same nodes, or else in neither.
-pub proof fn walks_carry_over(offsets: Offsets, adjusted: Graph, start: Int, ids: [Size]) {
-  require offsets.adjust_to(adjusted)
-  claim adjusted.walk(start, ids)?.nodes == offsets.graph.walk(start, ids)?.nodes
-}
-
-// The cost of a walk in the adjusted graph turns back into what its edges cost in the first graph.
-pub proof fn adjusted_walks_convert_back(offsets: Offsets, adjusted: Graph, walk: Walk) {
-  require offsets.adjust_to(adjusted), adjusted.has_walk(walk)
-  claim walk.cost == offsets.total(walk.edges)
-  claim offsets.original_cost(walk.start(), walk.end(), walk.cost)
-    == offsets.graph.total(walk.edges)
-
-  total_is_bounded(offsets.graph, walk.edges)
-  spec real = Walk { ..walk, cost: offsets.graph.total(walk.edges) }
-  every_walk_converts_back(offsets, real, walk.cost)
-}
-
-// A walk is cheaper than another with the same ends by just as much in either graph. So whatever
-// finds a cheapest walk in the adjusted graph has found one in the first.
-pub proof fn adjusted_graph_misleads_no_search(
-  offsets: Offsets,
-  adjusted: Graph,
-  a: Walk,
-  b: Walk,
-) {
-  require offsets.adjust_to(adjusted), adjusted.has_walk(a), adjusted.has_walk(b)
-  require a.start() == b.start(), a.end() == b.end()
-  claim offsets.graph.total(a.edges) - offsets.graph.total(b.edges) == a.cost - b.cost
-
-  adjusted_walks_convert_back(offsets, adjusted, a)
-  adjusted_walks_convert_back(offsets, adjusted, b)
-}
-
-// A graph that has offsets has no negative loop anywhere.
-pub proof fn offsets_rule_out_loops(offsets: Offsets, walk: Walk) {
-  claim not offsets.graph.has_negative_loop(walk)
-
-  if offsets.graph.has_walk(walk) { only_the_ends_count(offsets, walk) }
-}
-
-// The offset of each node along the way is subtracted once and added once.
-proof fn only_the_ends_count(offsets: Offsets, walk: Walk) {
-  require offsets.graph.has_walk(walk)
-  claim offsets.total(walk.edges)
-    == walk.cost + offsets.values[walk.start()] - offsets.values[walk.end()]
-
-  prove every i in 0..=walk.edges.size {
-    offsets.total(walk.edges[..i])
-      == offsets.graph.total(walk.edges[..i])
-        + offsets.values[walk.start()]
-        - offsets.values[walk.nodes[i]]
-  }
-}
-
-// If every node is a start, every walk is a route.
-proof fn label_is_lowest(paths: Paths, node: Int, cost: i128) {
-  require every start in 0..paths.graph.node_count { paths.starts.has(start) }
-  require paths.graph.has_node(node), paths.label(node) == :finite(cost)
-  claim is_lowest_cost(paths.graph, node, cost)
-
-  prove paths.path_to(node) is some(path) and paths.is_route(path, node) and path.cost == cost
-}
+// The former name of `is_adjusted_graph`. It stays because a caller's own claims may use it.
+pub spec fn Offsets.adjust_to(self, adjusted: Graph) -> Bool { @is_adjusted_graph(adjusted) }

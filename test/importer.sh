@@ -68,6 +68,13 @@ fn read_offsets(graph: Graph, node: Int, id: Int) {
   _ = offsets.adjusted_graph()
 }
 
+// A caller's own claims may name the package's definitions, by a former name too.
+fn adjust(offsets: Offsets) -> Graph {
+  claim if succeeds { offsets.is_adjusted_graph(result) and offsets.adjust_to(result) }
+
+  offsets.adjusted_graph()
+}
+
 fn read_walks(graph: Graph, starts: [Int], limit: Int, node: Int, smaller: Int) {
   claim never panics
   claim terminates
@@ -87,6 +94,7 @@ fn main() {
   Console.print("{can_follow(1, [], 0, [-1])}")
   read_paths(graph, [0], 0)
   read_offsets(graph, 0, 0)
+  _ = adjust(Offsets(graph))
   read_walks(graph, [0], 5, 0, 3)
 }
 END
