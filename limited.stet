@@ -1,4 +1,9 @@
 // The answers to one search with a limit on the edges in a walk, and to every smaller limit.
+//
+// Each call's own claims are here. The promises that compare two searches are in
+// promises/limited.stet, and the steps toward either kind are in proofs/limited.stet.
+part promises/limited, proofs/limited
+
 import ./forest { Forest, no_walk_is_shorter }
 import ./graph { Graph, NoSuchNode, Walk }
 import ./paths { Paths }
@@ -84,12 +89,7 @@ pub fn LimitedWalks.label_within(self, node: Int, limit: Int) -> LimitedLabel {
     needed > limit and any walk: Walk { @is_route(walk, node) and walk.edges.size == needed }
   }
 
-  prove every walk: Walk {
-    if @is_route(walk, node) { @accounts_for(walk, node) }
-  } by {
-    no_route_is_missed(self, walk, node)
-  }
-
+  proof no_route_is_ever_missed(self, node)
   prove if @direct.walk_to(@graph, node) is some(path) { @is_route(path, node) }
 
   if @rounds.histories[node].best_within(limit) is some(fall) { return :within(fall.cost) }
@@ -126,12 +126,7 @@ pub fn LimitedWalks.walk_within(self, node: Int, limit: Int) -> Walk? {
     }
   }
 
-  prove every walk: Walk {
-    if @is_route(walk, node) { @accounts_for(walk, node) }
-  } by {
-    no_route_is_missed(self, walk, node)
-  }
-
+  proof no_route_is_ever_missed(self, node)
   @rounds.walk_to(@graph, node, limit)
 }
 
@@ -160,6 +155,8 @@ pub fn LimitedWalks.trade_off(self, node: Int) -> List<(Size, i128)> {
   @rounds.histories[node].falls.map(fall => (fall.depth, fall.cost))
 }
 
+// The claims are written in terms of these definitions.
+
 // Whether a walk of any length goes from a start to this node.
 pub spec fn LimitedWalks.is_route(self, walk: Walk, node: Int) -> Bool {
   @graph.has_walk(walk) and @starts.has(walk.start()) and walk.end() == node
@@ -171,69 +168,5 @@ pub spec fn LimitedLabel.allows(self, walk: Walk, limit: Int) -> Bool {
     :unreachable => false
     :too_far(needed) => needed <= walk.edges.size
     :within(lowest) => lowest <= walk.cost or walk.edges.size > limit
-  }
-}
-
-// The search with a limit never contradicts the one without.
-pub proof fn searches_agree(paths: Paths, walks: LimitedWalks, node: Int, limit: Int) {
-  spec graph = paths.graph
-
-  require identical(walks.graph, graph), walks.starts == paths.starts
-  require graph.has_node(node), 0 <= limit <= walks.limit
-  require walks.walk_within(node, limit) returns _  // It does, unless memory runs out.
-
-  spec label = walks.label_within(node, limit)
-  claim (paths.label(node) is :unreachable) == (label is :unreachable)
-  claim if paths.label(node) is :finite(lowest) and label is :within(cost) { lowest <= cost }
-  claim if paths.label(node) is :finite(lowest) and limit >= graph.node_count - 1 {
-    label == :within(lowest)
-  }
-
-  prove if walks.direct.walk_to(graph, node) is some(path) { paths.is_route(path, node) }
-  prove if walks.walk_within(node, limit) is some(walk) { paths.is_route(walk, node) }
-
-  // A cheapest path repeats no node, so it has fewer edges than the graph has nodes.
-  if paths.path_to(node) is some(path) {
-    prove walks.is_route(path, node)
-    pigeonhole_in_range(path.nodes, visited => visited, 0, graph.node_count)
-  }
-
-  // An unbounded node is reached by way of its loop.
-  if paths.loop_behind(node) is some(found) {
-    no_route_is_missed(walks, found.lead_in, found.cycle.start())
-    prove every i in 0..=found.lead_out.edges.size { walks.direct.has(found.lead_out.nodes[i]) }
-  }
-}
-
-// Asking about a smaller limit gets the label that a fresh search would give, and a walk that has
-// the same cost and number of edges.
-pub proof fn smaller_limits_agree(walks: LimitedWalks, fresh: LimitedWalks, node: Int) {
-  require identical(walks.graph, fresh.graph), walks.starts == fresh.starts
-  require walks.graph.has_node(node), fresh.limit <= walks.limit
-  require walks.walk_within(node, fresh.limit) returns _, fresh.walk_to(node) returns _
-  claim walks.label_within(node, fresh.limit) == fresh.label(node)
-  claim walks.walk_within(node, fresh.limit)?.edges.size == fresh.walk_to(node)?.edges.size
-
-  prove if walks.direct.walk_to(walks.graph, node) is some(path) { fresh.is_route(path, node) }
-  prove if walks.walk_within(node, fresh.limit) is some(walk) { fresh.is_route(walk, node) }
-  prove if fresh.walk_to(node) is some(walk) { walks.is_route(walk, node) }
-}
-
-// Whether the search found a path that's as short as this walk and, if the walk is within the
-// limit, a fall that's as good.
-spec fn LimitedWalks.accounts_for(self, walk: Walk, node: Int) -> Bool {
-  @graph.has_node(node)
-    and @direct.has(node)
-    and @direct.depth(node) <= walk.edges.size
-    and (walk.edges.size > @limit or @rounds.histories[node].matches(walk.edges.size, walk.cost))
-}
-
-proof fn no_route_is_missed(walks: LimitedWalks, walk: Walk, node: Int) {
-  require walks.is_route(walk, node)
-  claim walks.accounts_for(walk, node)
-
-  no_walk_is_shorter(walks.direct, walks.graph, walk)
-  if walk.edges.size <= walks.limit {
-    every_walk_is_matched(walks.rounds, walks.graph, walks.limit, walk)
   }
 }
