@@ -6,11 +6,8 @@
 // to is then unbounded and leaves the search, which goes on with the other nodes.
 //
 // Strongly connected components are settled one at a time, each after all those that lead to it.
-// Otherwise a graph with no loops at all could take quadratic time. But one edge that leads back
-// can make such a graph a single component. So if the queue is slow to settle a component, the
-// search sweeps through it now and then, in an order that follows its edges. That usually helps,
-// but the worst case is still nodes times edges. If no cost is negative, the second sweep is in
-// order of cost instead, as in Dijkstra's algorithm, and that settles the component.
+// Otherwise a graph with no loops at all could take quadratic time. `Search.settle` says how long a
+// component takes.
 //
 // No path in the trees repeats a node, so costs stay far inside an i128 even if there are loops.
 part proofs/search
@@ -28,6 +25,12 @@ const bottomless = i128.min_value()
 // A sweep is due once the queue has done this many times the work of scanning a whole component.
 // Most components are settled before that, and sweeps that don't help add little to the others.
 const rounds_per_sweep = 4
+
+// The order in which a sweep scans a component's waiting nodes.
+type Sweep = along_edges | by_cost
+
+// Why a run of the queue ended.
+type QueueRun = emptied | budget_spent
 
 type Search {
   costs: List<i128>,
@@ -60,7 +63,7 @@ internal fn search(graph: Graph, starts: [Int]) -> Findings {
     state.add_start(start)
   }
 
-  has_negative_cost = graph.edges.any(edge => edge.cost < 0)
+  later_sweeps: Sweep = if graph.edges.any(edge => edge.cost < 0) { :along_edges } else { :by_cost }
   for component in reverse 0..graph.components.count() {
     invariant state.is_on_track(graph, none)
     invariant state.starts == starts, every start in starts { state.costs[start] <= 0 }
@@ -68,7 +71,7 @@ internal fn search(graph: Graph, starts: [Int]) -> Findings {
       if is_waiting { graph.components.has_below(component, node) }
     }
 
-    state.settle(graph, graph.components.members(component), has_negative_cost)
+    state.settle(graph, graph.components.members(component), later_sweeps)
   }
 
   var approaches = Forest {}
@@ -98,7 +101,22 @@ fn Search.add_start(edit self, start: Size) {
 }
 
 // Scans the members of one component until none of them can get any cheaper.
-fn Search.settle(edit self, graph: Graph, members: [Size], has_negative_cost: Bool) {
+//
+// The queue settles most components within its budget. But one edge that leads back can join a long
+// chain into a component that would take it quadratic time. So each time that the budget is spent,
+// a sweep scans the waiting nodes in a better order. The first is along the edges, since that's
+// much cheaper than going by cost, and is often enough.
+//
+// If some cost is negative, the later sweeps are along the edges too. That usually helps, but the
+// worst case is still nodes times edges.
+//
+// If no cost is negative, the second sweep is by cost, and leaves no saving to be made. The queue
+// holds each member at most once, so it then empties within one pass, which is under its budget.
+// That's at most three runs of the queue and two sweeps. Each is a few passes over the component,
+// with a logarithm for a sort or a heap, and no node is in two components. So the whole search
+// takes time in proportion to the nodes and edges, times that logarithm. No proof covers this, and
+// test/any_order.stet and test/winding_road.stet time it.
+fn Search.settle(edit self, graph: Graph, members: [Size], later_sweeps: Sweep) {
   proved require @is_on_track(graph, none)
   proved require every node in members { graph.has_node(node) }
   claim never panics
@@ -106,35 +124,61 @@ fn Search.settle(edit self, graph: Graph, members: [Size], has_negative_cost: Bo
   claim @is_on_track(graph, none)
   claim @has_advanced(old self), @queue.is_empty(), every node in members { not @is_deferred(node) }
 
+  @seed_queue(graph, members)
+  budget = rounds_per_sweep * work_to_scan_all(graph, members)
+  if @run_queue(graph, budget) is :emptied { return }
+
+  @sweep_along_edges(graph, members)
+  while @run_queue(graph, budget) is :budget_spent {
+    invariant @is_on_track(graph, none)
+    decreases @work_left()
+
+    match later_sweeps {
+      :along_edges => @sweep_along_edges(graph, members)
+      :by_cost => @sweep_by_cost(graph, members)
+    }
+  }
+}
+
+// Begins a component's turn. Those of its members that are in the tree join the queue.
+fn Search.seed_queue(edit self, graph: Graph, members: [Size]) {
+  proved require @is_on_track(graph, none)
+  proved require every node in members { graph.has_node(node) }
+  claim never panics
+  claim terminates
+  claim @is_on_track(graph, none)
+  claim @has_advanced(old self), every node in members { not @is_deferred(node) }
+
   for done, node in members {
     invariant @has_advanced(old self), every i in 0..done { not @is_deferred(members[i]) }
 
     @is_waiting[node] = false
     if @tree.has(node) { @enqueue(node) }
   }
+}
 
-  work_per_sweep = rounds_per_sweep * work_to_scan_all(graph, members)
-  var work: i128 = 0, has_swept = false
+// Scans nodes in the order of the queue, until it's empty or this much work has been done.
+fn Search.run_queue(edit self, graph: Graph, budget: i128) -> QueueRun {
+  proved require @is_on_track(graph, none), budget >= 0
+  claim never panics
+  claim terminates
+  claim @is_on_track(graph, none), @has_advanced(old self)
+  claim if result is :emptied { @queue.is_empty() } else { @work_left() < (old self).work_left() }
+
+  var unspent = budget
   while @queue.pop_front() is some(node) {
-    invariant @is_on_track(graph, none)
+    invariant @is_on_track(graph, none), unspent >= 0
+    invariant @has_advanced(old self), @work_left() <= (old self).work_left()
     decreases @work_left()
 
     @is_waiting[node] = false
     if not @tree.has(node) { continue }
     @scan(graph, node)
-    work += work_to_scan(graph, node)
-    if work >= work_per_sweep {
-      // A sweep along the edges goes first, since it's much cheaper and is often enough.
-      if has_swept and not has_negative_cost {
-        @sweep_by_cost(graph, members)
-      } else {
-        @sweep(graph, graph.components.in_forward_order(members))
-      }
-
-      has_swept = true
-      work = 0
-    }
+    unspent -= work_to_scan(graph, node)
+    if unspent <= 0 { return :budget_spent }
   }
+
+  :emptied
 }
 
 // Edges count as well as nodes, since one node may have most of them.
@@ -152,17 +196,18 @@ fn work_to_scan_all(graph: Graph, nodes: [Size]) -> i128 {
   work
 }
 
-// Scans the waiting nodes out of turn, so that a saving travels the whole length of any path that
-// follows this order. They keep their places in the queue.
-fn Search.sweep(edit self, graph: Graph, nodes: [Size]) {
+// Scans a component's waiting members out of turn, in an order that follows its edges. So a saving
+// travels the whole length of any path that keeps to that order. They keep their places in the
+// queue.
+fn Search.sweep_along_edges(edit self, graph: Graph, members: [Size]) {
   proved require @is_on_track(graph, none)
-  proved require every node in nodes { graph.has_node(node) }
+  proved require every node in members { graph.has_node(node) }
   claim never panics
   claim terminates
   claim @is_on_track(graph, none)
   claim @has_advanced(old self), @work_left() <= (old self).work_left()
 
-  for node in nodes {
+  for node in graph.components.in_forward_order(members) {
     if @is_waiting[node] and @tree.has(node) { @scan(graph, node) }
   }
 }
