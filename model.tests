@@ -36,6 +36,20 @@ fn is_improved(label: Label, offer: i128) -> Bool {
   }
 }
 
+// Returns each node's lowest cost from anywhere, or none if there's a negative loop.
+pub fn plain_offsets(graph: Graph) -> List<i128>? {
+  var offsets = List<i128>()
+  for label in plain_labels(graph, List.filled_by(graph.node_count, node => Int(node))) {
+    match label {
+      :finite(cost) => offsets.push(cost)
+      :unbounded => return none
+      :unreachable => panic("every node is a start")
+    }
+  }
+
+  offsets
+}
+
 // Row k has the lowest cost of a walk of exactly k edges to each node, for each k up to the limit.
 pub fn plain_costs(graph: Graph, starts: [Int], limit: Size) -> List<List<i128?>> {
   var rows: List<List<i128?>> = [

@@ -1,9 +1,8 @@
 import runtime
 import sim
 import tasks
-import ./graph { Edge }
 import ./limited { LimitedWalks }
-import ./model { plain_labels }
+import ./model { plain_labels, plain_offsets }
 import ./samples {
   ExtremeEdges, SmallEdges, extreme_graph, graph_of, panics, small_graph, steep_graph,
   winding_graph,
@@ -154,56 +153,6 @@ test "asking for the offset of a missing node, or the cost of a missing edge, pa
   expect panics(() => { _ = offsets.adjusted_cost(id) })
 }
 
-// Returns a graph's offsets, if it has any, once they've been checked against the textbook's
-// search.
-fn checked_offsets(graph: Graph) -> Offsets? {
-  lowest = plain_labels(graph, List.filled_by(graph.node_count, node => Int(node)))
-  offsets = Offsets(graph) catch _ {
-    expect lowest.has(:unbounded)
-    return none
-  }
-
-  for node, label in lowest {
-    expect label == :finite(offsets.at(node)) and offsets.at(node) <= 0
-  }
-
-  for id, edge in graph.edges {
-    adjusted = offsets.adjusted_cost(id)
-    expect adjusted >= 0 and offsets.original_cost(edge.from, edge.to, adjusted) == edge.cost
-  }
-
-  offsets
-}
-
-// Searches a graph before and after its offsets are applied.
-fn expect_same_answers(graph: Graph) {
-  offsets = checked_offsets(graph) else return
-  var edges = List<Edge>()
-  for id, edge in graph.edges {
-    edges.push(Edge { ..edge, cost: Int(offsets.adjusted_cost(id)) })
-  }
-
-  expect edges.all(edge => edge.cost >= 0)
-
-  adjusted = Paths(Graph(graph.node_count, edges), [0])
-  for node, label in plain_labels(graph, [0]) {
-    if adjusted.path_to(node) is some(path) {
-      expect graph.walk(0, path.edges) is some(original) and label == :finite(original.cost)
-      expect label == :finite(offsets.original_cost(0, node, path.cost))
-    } else {
-      expect label == :unreachable
-    }
-  }
-}
-
-test "small graphs keep their cheapest paths" (edges: SmallEdges) {
-  expect_same_answers(small_graph(edges))
-}
-
-test "winding graphs keep their cheapest paths" (seed: u64) {
-  expect_same_answers(winding_graph(seed))
-}
-
 test "offsets change nothing if no cost is negative" (edges: SmallEdges) {
   graph = small_graph(edges.filter(((_, _, cost)) => cost >= 0))
   offsets = Offsets(graph)
@@ -211,41 +160,52 @@ test "offsets change nothing if no cost is negative" (edges: SmallEdges) {
   for id, edge in graph.edges { expect offsets.adjusted_cost(id) == edge.cost }
 }
 
-test "extreme costs get the textbook's offsets" (edges: ExtremeEdges) {
-  _ = checked_offsets(extreme_graph(edges))
-}
+// Expects the textbook's offsets and all that follows from them, or a refusal if it finds none.
+fn expect_textbook_answers(graph: Graph) {
+  lowest = plain_offsets(graph) else {
+    expect Offsets(graph) fails NoOffsets { .. }
+    return
+  }
 
-test "steep graphs get the textbook's offsets" (seed: u64) {
-  _ = checked_offsets(steep_graph(seed))
-}
+  offsets = Offsets(graph)
+  for node, offset in lowest { expect offsets.at(node) == offset and offset <= 0 }
 
-// Works out each adjusted cost from the textbook's search, and expects a graph of just those, or a
-// refusal of the first that's too large.
-fn expect_adjusted_graph(graph: Graph) {
-  offsets = Offsets(graph) catch _ { return }
-  lowest = plain_labels(graph, List.filled_by(graph.node_count, node => Int(node)))
-  var expected = List<(Int, Int, Int)>()
+  costs = graph.edges.map(edge => edge.cost + lowest[edge.from] - lowest[edge.to])
   for id, edge in graph.edges {
-    (:finite(leaving), :finite(entering)) =
-      (lowest[edge.from], lowest[edge.to]) else panic("a graph with offsets has no negative loop")
-    cost = edge.cost + leaving - entering
-    if cost >= 1 << 63 {
-      expect offsets.adjusted_graph() fails CostTooLarge { id, cost }
-      return
-    }
+    expect offsets.adjusted_cost(id) == costs[id] and costs[id] >= 0
+    expect offsets.original_cost(edge.from, edge.to, costs[id]) == edge.cost
+  }
 
-    expected.push((edge.from, edge.to, Int(cost)))
+  if costs.find_where(cost => cost >= 1 << 63) is some(id) {
+    cost = costs[id]
+    expect offsets.adjusted_graph() fails CostTooLarge { id, cost }
+    return
   }
 
   adjusted = offsets.adjusted_graph()
+  expected =
+    List.filled_by(costs.size, id => { (graph.edges[id].from, graph.edges[id].to, Int(costs[id])) })
+
   expect adjusted.node_count == graph.node_count and edges_of(adjusted) == expected
   expect edges_of(Offsets(adjusted).adjusted_graph()) == expected
+  expect_cheapest_walks(offsets, adjusted)
+}
 
-  // Both searches find walks in it that are as good in the first graph as its own are.
+// Both searches find walks in the adjusted graph that are as good in the first graph as its own
+// are. With no limit, they cost what the textbook says.
+fn expect_cheapest_walks(offsets: Offsets, adjusted: Graph) {
+  graph = offsets.graph
   (paths, adjusted_paths) = (Paths(graph, [0]), Paths(adjusted, [0]))
   (walks, adjusted_walks) = (LimitedWalks(graph, [0], 3), LimitedWalks(adjusted, [0], 3))
-  for node in 0..graph.node_count {
-    expect_as_good(offsets, adjusted_paths.path_to(node), paths.path_to(node))
+  for node, label in plain_labels(graph, [0]) {
+    found = adjusted_paths.path_to(node)
+    if found is some(path) {
+      expect label == :finite(offsets.original_cost(0, node, path.cost))
+    } else {
+      expect label == :unreachable
+    }
+
+    expect_as_good(offsets, found, paths.path_to(node))
     expect_as_good(offsets, adjusted_walks.walk_to(node), walks.walk_to(node))
   }
 }
@@ -257,18 +217,21 @@ fn expect_as_good(offsets: Offsets, adjusted: Walk?, best: Walk?) {
   expect offsets.graph.walk(0, walk.edges) == Walk { ..walk, cost } and best?.cost == cost
 }
 
-test "small graphs get the textbook's adjusted graph" (edges: SmallEdges) {
-  expect_adjusted_graph(small_graph(edges))
+test "small graphs get the textbook's offsets and adjusted graph" (edges: SmallEdges) {
+  expect_textbook_answers(small_graph(edges))
 }
 
-test "extreme costs get the textbook's adjusted graph, or are refused" (edges: ExtremeEdges) {
-  expect_adjusted_graph(extreme_graph(edges))
+test "extreme costs get the textbook's offsets and adjusted graph" (edges: ExtremeEdges) {
+  expect_textbook_answers(extreme_graph(edges))
 
   // Most of those have a negative loop, so this tries just the edges that lead forward too.
-  expect_adjusted_graph(extreme_graph(edges.filter(((from, to, _)) => from < to)))
+  expect_textbook_answers(extreme_graph(edges.filter(((from, to, _)) => from < to)))
 }
 
-test "larger graphs get the textbook's adjusted graph, or are refused" (seed: u64) {
-  expect_adjusted_graph(winding_graph(seed))
-  expect_adjusted_graph(steep_graph(seed))
+test "winding graphs get the textbook's offsets and adjusted graph" (seed: u64) {
+  expect_textbook_answers(winding_graph(seed))
+}
+
+test "steep graphs get the textbook's offsets and adjusted graph" (seed: u64) {
+  expect_textbook_answers(steep_graph(seed))
 }
