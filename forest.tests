@@ -13,7 +13,7 @@ test "spreading takes the fewest edges, and leaves the older trees alone" {
 test "a spread forest fits, and no edge leaves it" (edges: SmallEdges, roots: List<SmallNode>) {
   graph = small_graph(edges)
   var forest = Forest {}
-  _ = forest.spread(graph, roots.map(node => Int(node)))
+  _ = forest.spread(graph, roots)
   expect forest.fits(graph) and roots.all(node => forest.has_root(node))
   expect graph.edges.all(edge => forest.has(edge.to) or not forest.has(edge.from))
 }

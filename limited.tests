@@ -126,7 +126,7 @@ test "small graphs get the textbook's answers" (
   starts: List<SmallNode>,
   limit: SmallLimit,
 ) {
-  expect_textbook_answers(small_graph(edges), starts.map(start => Int(start)), limit)
+  expect_textbook_answers(small_graph(edges), starts, limit)
 }
 
 test "extreme costs get the textbook's answers" (edges: ExtremeEdges, limit: SmallLimit) {

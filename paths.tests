@@ -118,10 +118,7 @@ test "the list has just the loops that are behind some node" (
   seed: u64,
 ) {
   winding = winding_graph(seed)
-  for paths in [
-    Paths(small_graph(edges), starts.map(start => Int(start))),
-    Paths(winding, [0, winding.node_count / 2]),
-  ] {
+  for paths in [Paths(small_graph(edges), starts), Paths(winding, [0, winding.node_count / 2])] {
     expect paths.blamed_loops() == loops_node_by_node(paths)
 
     // They share no node, which is why the list is never larger than the graph.

@@ -18,9 +18,9 @@ test "the search stops once no cost falls" {
 }
 
 test "each limit gets the textbook's cost" (edges: SmallEdges, starts: List<SmallNode>) {
-  (graph, nodes, limit) = (small_graph(edges), starts.map(start => Int(start)), 12)
-  rows = plain_costs(graph, nodes, limit)
-  for node, history in Rounds(graph, nodes, limit).histories {
+  (graph, limit) = (small_graph(edges), 12)
+  rows = plain_costs(graph, starts, limit)
+  for node, history in Rounds(graph, starts, limit).histories {
     for smaller in 0..=limit {
       best = history.best_within(smaller).map(fall => (fall.depth, fall.cost))
       expect best == plain_best(rows, node, smaller)

@@ -21,7 +21,8 @@ pub type SmallCost = Int where -3 <= it <= 6
 pub type SmallEdges = List<(SmallNode, SmallNode, SmallCost)>
 
 pub fn small_graph(edges: SmallEdges) -> Graph {
-  Graph(small_node_count, edges.map(((from, to, cost)) => Edge { from, to, cost }))
+  // A tuple of small numbers converts to one of Ints, but a whole list of them doesn't.
+  graph_of(small_node_count, edges.map(edge => edge))
 }
 
 // Sums of these leave the range of an Int, or cancel out to almost nothing.
@@ -30,7 +31,7 @@ pub type Nudge = Int where 0 <= it <= 2
 pub type ExtremeEdges = List<(SmallNode, SmallNode, ExtremeCost)>
 
 pub fn extreme_graph(edges: ExtremeEdges) -> Graph {
-  Graph(small_node_count, edges.map(((from, to, cost)) => Edge { from, to, cost: cost.value() }))
+  graph_of(small_node_count, edges.map(((from, to, cost)) => (from, to, cost.value())))
 }
 
 fn ExtremeCost.value(self) -> Int {

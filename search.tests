@@ -45,8 +45,7 @@ test "with no starts, nothing is reached" {
 
 test "small graphs get the textbook's labels" (edges: SmallEdges, starts: List<SmallNode>) {
   graph = small_graph(edges)
-  nodes = starts.map(start => Int(start))
-  expect labels(graph, nodes) == plain_labels(graph, nodes)
+  expect labels(graph, starts) == plain_labels(graph, starts)
 }
 
 test "winding graphs get the textbook's labels" (seed: u64) {
