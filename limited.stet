@@ -152,7 +152,7 @@ pub fn LimitedWalks.trade_off(self, node: Int) -> List<(Size, i128)> {
     }
   }
 
-  @rounds.histories[node].falls.map(fall => (fall.depth, fall.cost))
+  @rounds.histories[node].falls.map(fall => (fall.edge_count, fall.cost))
 }
 
 // The claims are written in terms of these definitions.
