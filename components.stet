@@ -73,10 +73,13 @@ fn Explorer.explore(edit self, adjacency: Adjacency, start: Size) {
   @arrive(start)
   while @path.last() is some(Frame { node, exits_taken }) {
     invariant @is_valid(@path), @has_seen_all_of(old self), @marks[start] is not :unseen
+
+    // Each pass enters a node, leaves one or takes an exit. The last part counts down from the most
+    // that `exits_taken` could be, so that it's never negative.
     decreases (
       @unseen_count(),
       @path.size,
-      if @path.last() is some(top) { (1 << 56) - top.exits_taken } else { 0 },
+      if @path.last() is some(top) { Size.largest() - top.exits_taken } else { 0 },
     )
 
     if adjacency.exits_of(node).get(exits_taken) is some(exit) {

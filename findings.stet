@@ -83,16 +83,17 @@ pub spec fn Findings.have_simple_loops(self, graph: Graph) -> Bool {
 // Sound findings leave out no walk, wherever it starts, and none beats the label at its end.
 pub proof fn no_walk_does_better(findings: Findings, graph: Graph, starts: Set<Int>, walk: Walk) {
   require findings.are_sound(graph, starts), graph.has_walk(walk)
-  claim accounts_for(findings.label(walk.end()), findings.label(walk.start()), walk.cost)
+  claim allows_walk_from(findings.label(walk.end()), findings.label(walk.start()), walk.cost)
 
   spec first = findings.label(walk.start())
   prove every i in 0..=walk.edges.size {
-    accounts_for(findings.label(walk.nodes[i]), first, graph.total(walk.edges[..i]))
+    allows_walk_from(findings.label(walk.nodes[i]), first, graph.total(walk.edges[..i]))
   }
 }
 
-// Whether a label takes in a walk at this cost from a node that's labeled `base`.
-pub spec fn accounts_for(label: Label, base: Label, cost: Int) -> Bool {
+// Whether a node with this label could have a walk to it, from one that's labeled `base`, at this
+// cost.
+pub spec fn allows_walk_from(label: Label, base: Label, cost: Int) -> Bool {
   match base {
     :unreachable => true
     :finite(lowest) => allows(label, lowest + cost)

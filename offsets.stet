@@ -7,6 +7,10 @@ part promises/offsets, proofs/offsets
 import ./graph { Edge, Graph, Walk, total_is_bounded }
 import ./paths { Paths }
 
+// No walk costs less than this, since it has at most 2^56 edges and each costs at least -2^63. That
+// comes to -2^119, and this has a bit to spare. It shows that sums of a few offsets fit an i128.
+const offset_floor: i128 = -(1 << 120)
+
 // Applying them adds the offset of the node that an edge leaves to its cost, and subtracts the
 // offset of the node that it enters.
 pub type Offsets { pub readonly graph: Graph, values: List<i128> }
@@ -63,7 +67,7 @@ pub fn Offsets.at(self, node: Int) -> i128 {
   claim never panics
   claim terminates
   claim is_lowest_cost(@graph, node, result)
-  claim -(1 << 120) <= result <= 0
+  claim offset_floor <= result <= 0
   claim if every edge in @graph.edges { edge.cost >= 0 } { result == 0 }
 
   proof lowest_cost_is_in_range(@graph, node, @values[node])

@@ -48,7 +48,7 @@ fn Rounds.extend(edit self, graph: Graph, nodes: [Size], edge_count: Size) -> Li
   spec before = old self
   proved require @fits(graph, edge_count), @misses_no_edge(graph, edge_count)
   proved require @fell_at(nodes, edge_count)
-  proved require edge_count < 1 << 56
+  proved require edge_count < Size.largest()  // So that one more is still a Size.
   claim never panics
   claim terminates
   claim @fits(graph, edge_count + 1), @misses_no_edge(graph, edge_count + 1)

@@ -189,7 +189,9 @@ fn work_to_scan(graph: Graph, node: Size) -> Int { 1 + graph.exits_of(node).size
 fn work_to_scan_all(graph: Graph, nodes: [Size]) -> i128 {
   proved require every node in nodes { graph.has_node(node) }
   claim never panics
-  claim 0 <= result <= nodes.size * (1 << 57)
+
+  // A node's exits are counted by a Size. So neither this sum nor a budget overflows an i128.
+  claim 0 <= result <= nodes.size * (1 + Size.largest())
 
   var work: i128 = 0
   for node in nodes { work += work_to_scan(graph, node) }

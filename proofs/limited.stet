@@ -3,7 +3,7 @@ part of limited
 
 // Whether the search found a path that's as short as this walk and, if the walk is within the
 // limit, a fall that's as good.
-spec fn LimitedWalks.accounts_for(self, walk: Walk, node: Int) -> Bool {
+spec fn LimitedWalks.has_found_as_good_as(self, walk: Walk, node: Int) -> Bool {
   @graph.has_node(node)
     and @direct.has(node)
     and @direct.depth(node) <= walk.edges.size
@@ -12,7 +12,7 @@ spec fn LimitedWalks.accounts_for(self, walk: Walk, node: Int) -> Bool {
 
 proof fn no_route_is_missed(walks: LimitedWalks, walk: Walk, node: Int) {
   require walks.is_route(walk, node)
-  claim walks.accounts_for(walk, node)
+  claim walks.has_found_as_good_as(walk, node)
 
   no_walk_is_shorter(walks.direct, walks.graph, walk)
   if walk.edges.size <= walks.limit {
@@ -22,7 +22,7 @@ proof fn no_route_is_missed(walks: LimitedWalks, walk: Walk, node: Int) {
 
 proof fn no_route_is_ever_missed(walks: LimitedWalks, node: Int) {
   claim every walk: Walk {
-    if walks.is_route(walk, node) { walks.accounts_for(walk, node) }
+    if walks.is_route(walk, node) { walks.has_found_as_good_as(walk, node) }
   } by {
     no_route_is_missed(walks, walk, node)
   }

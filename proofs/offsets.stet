@@ -49,13 +49,13 @@ proof fn label_is_lowest(paths: Paths, node: Int, cost: i128) {
 
 proof fn lowest_cost_is_in_range(graph: Graph, node: Int, cost: Int) {
   require graph.has_node(node), is_lowest_cost(graph, node, cost)
-  claim -(1 << 120) <= cost <= 0
+  claim offset_floor <= cost <= 0
   claim if every edge in graph.edges { edge.cost >= 0 } { cost == 0 }
 
   // A walk with no edges gets there for nothing.
   prove graph.has_walk(Walk { nodes: [node], edges: [], cost: 0 })
   prove every walk: Walk {
-    if graph.has_walk(walk) { -(1 << 120) <= walk.cost }
+    if graph.has_walk(walk) { offset_floor <= walk.cost }
   } by {
     total_is_bounded(graph, walk.edges)
   }
