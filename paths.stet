@@ -119,6 +119,12 @@ pub fn Paths.blamed_loops(self) -> List<Walk> {
 
   claim result.is_empty() == every node in 0..@graph.node_count { @label(node) is not :unbounded }
 
+  prove every node in 0..@graph.node_count {
+    if @begins_loop(node) { @label(node) is :unbounded }
+  } by {
+    loops_begin_unbounded(self, node)
+  }
+
   var loops = List<Walk>()
   for node in 0..@graph.node_count {
     invariant every i in 1..loops.size { loops[i - 1].start() < loops[i].start() }
@@ -155,8 +161,17 @@ pub fn Paths.blamed_loops(self) -> List<Walk> {
 }
 
 // Whether the loop that's blamed for a node begins at that very node.
-fn Paths.begins_loop(self, node: Int) -> Bool {
-  @findings.fallout.has_root(node) and @findings.label(node) is :unbounded
+fn Paths.begins_loop(self, node: Int) -> Bool { @findings.fallout.has_root(node) }
+
+// A label looks in `cheapest` first, and the check doesn't say outright that a loop's nodes aren't
+// there. But if its first node were finite, one lap would beat that cost.
+proof fn loops_begin_unbounded(paths: Paths, node: Int) {
+  require paths.graph.has_node(node), paths.begins_loop(node)
+  claim paths.label(node) is :unbounded
+
+  if paths.findings.loops.get(node) is some(cycle) {
+    no_walk_does_better(paths.findings, paths.graph, paths.starts, cycle)
+  }
 }
 
 proof fn blame_has_a_beginning(paths: Paths, node: Int) {
