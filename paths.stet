@@ -181,10 +181,6 @@ proof fn blame_has_a_beginning(paths: Paths, node: Int) {
       and paths.begins_loop(found.cycle.start())
       and paths.findings.loops.get(found.cycle.start()) == found.cycle
   }
-
-  if paths.loop_behind(node) is some(found) {
-    no_walk_does_better(paths.findings, paths.graph, paths.starts, found.cycle)
-  }
 }
 
 // Whether a walk goes from a start to this node.

@@ -97,7 +97,6 @@ internal fn Rounds.walk_to(self, graph: Graph, node: Size, limit: Size) -> Walk?
   var nodes = List<Size>.filled(last.edge_count + 1, node)
   var edges = List<Size>.filled(last.edge_count, 0)
   for step in reverse 0..last.edge_count {
-    invariant nodes.size == last.edge_count + 1, edges.size == last.edge_count
     invariant nodes[last.edge_count] == node
     invariant every i in step..last.edge_count { graph.joins(edges[i], nodes[i], nodes[i + 1]) }
     invariant graph.has_node(nodes[step])

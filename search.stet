@@ -130,7 +130,6 @@ fn Search.settle(edit self, graph: Graph, members: [Size], later_sweeps: Sweep) 
 
   @sweep_along_edges(graph, members)
   while @run_queue(graph, budget) is :budget_spent {
-    invariant @is_on_track(graph, none)
     decreases @work_left()
 
     match later_sweeps {
@@ -149,9 +148,7 @@ fn Search.seed_queue(edit self, graph: Graph, members: [Size]) {
   claim @is_on_track(graph, none)
   claim @has_advanced(old self), every node in members { not @is_deferred(node) }
 
-  for done, node in members {
-    invariant @has_advanced(old self), every i in 0..done { not @is_deferred(members[i]) }
-
+  for node in members {
     @is_waiting[node] = false
     if @tree.has(node) { @enqueue(node) }
   }
