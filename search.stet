@@ -156,23 +156,24 @@ fn Search.seed_queue(edit self, graph: Graph, members: [Size]) {
 
 // Scans nodes in the order of the queue, until it's empty or this much work has been done.
 fn Search.run_queue(edit self, graph: Graph, budget: i128) -> QueueRun {
-  proved require @is_on_track(graph, none), budget >= 0
+  proved require @is_on_track(graph, none)
+  proved require 0 <= budget < i128.max_value() - Size.largest()  // The last scan may overshoot.
   claim never panics
   claim terminates
   claim @is_on_track(graph, none), @has_advanced(old self)
   claim if result is :emptied { @queue.is_empty() } else { @work_left() < (old self).work_left() }
 
-  var unspent = budget
+  var work: i128 = 0
   while @queue.pop_front() is some(node) {
-    invariant @is_on_track(graph, none), unspent >= 0
+    invariant @is_on_track(graph, none), 0 <= work <= budget
     invariant @has_advanced(old self), @work_left() <= (old self).work_left()
     decreases @work_left()
 
     @is_waiting[node] = false
     if not @tree.has(node) { continue }
     @scan(graph, node)
-    unspent -= work_to_scan(graph, node)
-    if unspent <= 0 { return :budget_spent }
+    work += work_to_scan(graph, node)
+    if work >= budget { return :budget_spent }
   }
 
   :emptied
